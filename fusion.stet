@@ -1,4 +1,19 @@
 // Protects several live keyed tables with two shared parity tables, and rebuilds any two that are
 // lost.
+//
+// Each controller of a cell changes its own Table, and each change returns an Update for the
+// backups. A key is any type that a Map accepts, and a value is n bytes.
 
 pub module
+
+part tables
+
+must only panic explicitly
+
+import ./field
+
+// Each controller needs its own weight in the field, which has 255 that aren't 0.
+pub const max_controllers = 255
+
+pub type Controller = Int where 0 <= it < max_controllers
+pub type ControllerCount = Int where 1 <= it <= max_controllers

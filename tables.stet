@@ -1,0 +1,79 @@
+// A controller's live table, and the updates that it makes for the backups.
+
+part of fusion
+
+// A value's slot is its position in `entries`. A Map fills the hole that a removal leaves with its
+// last entry, so a table of 5 entries always uses the first 5 slots.
+pub type Table<K: Key + Copy + Owned, n> {
+  pub readonly controller: Controller,
+  pub readonly controller_count: ControllerCount,
+  pub readonly history: History,
+  pub readonly entries: Map<K, [u8; n]>,
+} where controller < controller_count
+
+// Says which updates a table has made, or which of them a backup has applied.
+pub data History { nonce: u64, count: Size = 0 }
+
+// One change to a table, as the backups need it. A table numbers its updates from 1.
+pub type Update<K: Key + Copy + Owned, n> {
+  pub readonly controller: Controller,
+  pub readonly number: Size,
+  nonce: u64,
+  change: Change<K, n>,
+}
+
+type Change<K: Key + Copy + Owned, n> =
+  | append(K, [u8; n])
+  | overwrite(Difference<n>)
+  // The removed value is overwritten with the last one, whose own slot is then given up.
+  | remove(Difference<n>, [u8; n])
+
+// A slot's new value, less its old one.
+data Difference<n> { slot: Size, bytes: [u8; n] }
+
+// Starts an empty table for one of a cell's controllers, which are numbered from 0.
+//
+// Use a new nonce each time, such as a random number. If a controller restarts and makes an empty
+// table when it should have been recovered, that's how the backups know to refuse its updates.
+pub fn Table.new(
+  controller: Controller,
+  controller_count: ControllerCount,
+  nonce: u64,
+) -> Table<K, n> {
+  require controller < controller_count
+
+  Table { controller, controller_count, history: History { nonce }, entries: Map() }
+}
+
+// Adds an entry or replaces its value, and returns the update for the backups.
+pub fn Table.put(edit self, key: K, value: [u8; n]) -> Update<K, n> {
+  size = @entries.size
+  slot = @entries.position_or_insert(key, value)
+  if slot == size { return @next_update(:append(key, value)) }
+
+  edit stored = @entries.value_at(slot)
+  change = Change<K, n>.overwrite(difference(slot, stored, value))
+  stored = value
+  @next_update(change)
+}
+
+// Removes an entry, and returns the update for the backups. If the key isn't there, nothing changes
+// and there's no update.
+pub fn Table.remove(edit self, key: K) -> Update<K, n>? {
+  slot = try @entries.position(key)
+  last = @entries.value_at(@entries.size - 1)
+  change = Change<K, n>.remove(difference(slot, @entries.value_at(slot), last), last)
+  @entries.swap_remove(key)
+  @next_update(change)
+}
+
+fn Table.next_update(edit self, take change: Change<K, n>) -> Update<K, n> {
+  @history.count += 1
+  Update { controller: @controller, number: @history.count, nonce: @history.nonce, change }
+}
+
+fn difference<n>(slot: Size, before: [u8; n], after: [u8; n]) -> Difference<n> {
+  var bytes = after
+  field.add(edit bytes, before)
+  Difference { slot, bytes }
+}
