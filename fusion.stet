@@ -6,7 +6,7 @@
 
 pub module
 
-part tables
+part tables, backups
 
 must only panic explicitly
 

@@ -1,0 +1,79 @@
+// A backup, which holds one weighted sum of all the tables' values, slot by slot.
+
+part of fusion
+
+// A cell has one backup of each kind. Together they give two independent equations for each slot.
+pub type Parity = plain | weighted
+
+// The weighted backup gives each controller a different weight, which is what lets recovery tell
+// two lost values apart.
+fn Parity.weight(self, controller: Controller) -> field.Nonzero {
+  match self {
+    :plain => 1
+    :weighted => u8(controller + 1)
+  }
+}
+
+// Each slot is the sum of the values that the tables have in that slot, times their weights.
+pub type Backup<K: Key + Copy + Owned, n> {
+  pub readonly parity: Parity,
+  indexes: List<KeyIndex<K>>,
+  slots: List<[u8; n]>,
+}
+  claim 1 <= @indexes.size <= max_controllers
+
+  // A backup has exactly as many slots as the largest table has keys.
+  claim every index in @indexes { index.keys.size <= @slots.size }
+  claim any index in @indexes { index.keys.size == @slots.size }
+
+// One controller's keys, in the order of their slots. An update names its slot, so a backup never
+// looks a key up, and needs no hash table.
+data KeyIndex<K: Key + Copy + Owned> { history: History, keys: List<K> }
+
+// A backup needs one table from each of a cell's controllers, in order.
+pub data NotAWholeCell {}
+
+NotAWholeCell is Shown {
+  fn text(self) -> Text { "a backup needs one table from each controller, in order" }
+}
+
+// Makes a backup of a cell's tables as they are now.
+pub fn Backup.new(parity: Parity, tables: [Table<K, n>]) -> Backup<K, n> fails NotAWholeCell {
+  if tables.is_empty() { fail NotAWholeCell {} }
+  for at, each in tables {
+    if each.controller != at or each.controller_count != tables.size { fail NotAWholeCell {} }
+  }
+
+  fuse(parity, tables)
+}
+
+fn fuse<K: Key + Copy + Owned, n>(parity: Parity, tables: [Table<K, n>]) -> Backup<K, n> {
+  require 1 <= tables.size <= max_controllers
+
+  var largest: Size = 0
+  for each in tables { largest = max(largest, each.entries.size) }
+
+  var slots = List.filled(largest, [u8(0); n])
+  for each in tables { add_table(edit slots, parity, each) }
+
+  indexes = tables.map(each => KeyIndex { history: each.history, keys: each.entries.keys() })
+  Backup { parity, indexes, slots }
+}
+
+// Adds a table's values to the sums. In this field, adding them again takes them out.
+fn add_table<K: Key + Copy + Owned, n>(edit sums: [[u8; n]], parity: Parity, source: Table<K, n>) {
+  require source.entries.size <= sums.size
+
+  weight = parity.weight(source.controller)
+  for slot in 0..source.entries.size {
+    field.add_multiple(edit sums[slot], weight, source.entries.value_at(slot))
+  }
+}
+
+// The number of value slots, which is the size of the largest table.
+pub fn Backup.slot_count(self) -> Size { @slots.size }
+
+// Says which of a controller's updates this backup has, or none if there's no such controller.
+pub fn Backup.history(self, controller: Controller) -> History? {
+  @indexes.get(controller)?.history
+}

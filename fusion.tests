@@ -1,0 +1,21 @@
+test "a backup holds each slot's weighted sum, and each controller's keys" {
+  var tables = List.filled_by(3, controller => Table<Int, 1>.new(controller, 3, nonce: 7))
+  _ = tables[0].put(10, [0x01])
+  _ = tables[1].put(20, [0x80])
+  _ = tables[1].put(21, [0x03])
+  _ = tables[2].put(30, [0x04])
+
+  expect Backup.new(:plain, tables).slots == [[0x01 ^ 0x80 ^ 0x04], [0x03]]
+  weighted = Backup.new(:weighted, tables)
+  expect weighted.slots == [[0x01 ^ 0x1d ^ 0x0c], [0x06]]
+  expect weighted.indexes.map(index => index.keys) == [[10], [20, 21], [30]]
+  expect weighted.slot_count() == 2
+  expect weighted.history(1) == tables[1].history and weighted.history(3) is none
+}
+
+test "a backup needs the whole cell, in order" {
+  tables = List.filled_by(3, controller => Table<Int, 1>.new(controller, 3, nonce: 7))
+  expect Backup.new(:plain, tables[..0]) fails NotAWholeCell {}
+  expect Backup.new(:plain, tables[..2]) fails NotAWholeCell {}
+  expect Backup.new(:plain, tables.reversed()) fails NotAWholeCell {}
+}
