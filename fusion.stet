@@ -6,7 +6,7 @@
 
 pub module
 
-part tables, backups
+part tables, backups, updates
 
 must only panic explicitly
 

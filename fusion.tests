@@ -19,3 +19,15 @@ test "a backup needs the whole cell, in order" {
   expect Backup.new(:plain, tables[..2]) fails NotAWholeCell {}
   expect Backup.new(:plain, tables.reversed()) fails NotAWholeCell {}
 }
+
+test "an update of a slot that its table doesn't have is refused" {
+  var tables = List.filled_by(2, controller => Table<Int, 1>.new(controller, 2, nonce: 7))
+  _ = tables[1].put(20, [1])
+  var backup = Backup.new(:plain, tables)
+  before = copy backup
+
+  changed = Difference { slot: 0, bytes: [u8(9)] }
+  change = each(Change<Int, 1>.overwrite(changed), Change<Int, 1>.remove(changed, [9]))
+  expect backup.apply(tables[0].next_update(change)) fails :damaged
+  expect backup == before
+}

@@ -1,0 +1,35 @@
+// Helpers for the other tests.
+import fusion { Backup, Table, Update }
+
+pub type Value = [u8; 3]
+
+pub data Cell { tables: List<Table<Int, 3>>, backups: List<Backup<Int, 3>> }
+
+pub fn Cell.new(size: Int) -> Cell {
+  tables = List.filled_by(size, at => Table<Int, 3>.new(at, size, nonce: u64(100 + at)))
+  Cell { backups: [Backup.new(:plain, tables), Backup.new(:weighted, tables)], tables }
+}
+
+pub fn Cell.deliver(edit self, update: Update<Int, 3>) {
+  for edit backup in @backups { expect backup.apply(update) == :applied }
+}
+
+pub fn Cell.put(edit self, controller: Int, key: Int, value: Value) {
+  @deliver(@tables[controller].put(key, value))
+}
+
+pub fn Cell.remove(edit self, controller: Int, key: Int) {
+  if @tables[controller].remove(key) is some(update) { @deliver(update) }
+}
+
+// With few controllers and keys, generated steps often meet.
+pub type OneOfFour = Int where 0 <= it < 4
+pub type SmallKey = Int where 0 <= it < 5
+pub type Step = put(OneOfFour, SmallKey, Value) | remove(OneOfFour, SmallKey)
+
+pub fn Cell.take_step(edit self, step: Step) {
+  match step {
+    :put(controller, key, value) => @put(controller, key, value)
+    :remove(controller, key) => @remove(controller, key)
+  }
+}

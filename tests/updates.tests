@@ -1,0 +1,76 @@
+import fusion { Backup, Table }
+import ./cells { Cell, Step }
+
+test "an updated backup equals a new one, and is the size of the largest table" (
+  steps: List<Step>,
+) {
+  var cell = Cell.new(4)
+  for step in steps {
+    cell.take_step(step)
+    for backup in cell.backups {
+      expect backup == Backup.new(backup.parity, cell.tables)
+      expect backup.slot_count() == cell.tables.map(each => each.entries.size).max()
+    }
+  }
+}
+
+test "a slot is given up when the last table that used it shrinks" {
+  var cell = Cell.new(2)
+  for key in 0..3 {
+    cell.put(0, key, [1, 2, 3])
+    cell.put(1, key, [1, 2, 3])
+  }
+
+  for key in 0..3 { cell.remove(0, key) }
+  expect cell.backups.all(backup => backup.slot_count() == 3)
+  for key in 0..3 {
+    cell.remove(1, key)
+    expect cell.backups.all(backup => backup.slot_count() == 2 - key)
+  }
+}
+
+test "a repeated update is ignored, however late it comes" {
+  var cell = Cell.new(2)
+  updates = [
+    cell.tables[1].put(5, [1, 2, 3]),
+    cell.tables[1].put(5, [4, 5, 6]),
+    cell.tables[1].remove(5) else panic("the key was just put"),
+  ]
+
+  for at, update in updates {
+    cell.deliver(update)
+    var backup = copy cell.backups[each(0, 1)]
+    before = copy backup
+    for earlier in updates[..at + 1] { expect backup.apply(earlier) == :repeated }
+    expect backup == before
+  }
+}
+
+test "an update is refused until the one before it has come" {
+  var cell = Cell.new(2)
+  first = cell.tables[0].put(1, [1, 1, 1])
+  second = cell.tables[0].put(2, [2, 2, 2])
+  before = copy cell
+  expect cell.backups[0].apply(second) fails :out_of_order(1)
+  expect cell == before
+  cell.deliver(first)
+  cell.deliver(second)
+}
+
+test "a controller that restarts with an empty table isn't told that its update is a repeat" {
+  var cell = Cell.new(2)
+  cell.put(0, 1, [1, 1, 1])
+  before = copy cell
+
+  var restarted = Table<Int, 3>.new(0, 2, nonce: 999)
+  for key in 0..3 {
+    expect cell.backups[0].apply(restarted.put(key, [9, 9, 9])) fails :unknown_table
+  }
+
+  expect cell == before
+}
+
+test "an update from a controller outside the cell is refused" {
+  var cell = Cell.new(2), stranger = Table<Int, 3>.new(2, 3, nonce: 102)
+  expect cell.backups[0].apply(stranger.put(1, [9, 9, 9])) fails :unknown_table
+}
