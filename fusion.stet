@@ -6,7 +6,7 @@
 
 pub module
 
-part tables, backups, updates
+part tables, backups, updates, recovery
 
 must only panic explicitly
 

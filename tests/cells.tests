@@ -22,6 +22,22 @@ pub fn Cell.remove(edit self, controller: Int, key: Int) {
   if @tables[controller].remove(key) is some(update) { @deliver(update) }
 }
 
+// The cell's parts are numbered with the tables first, and then the two backups.
+pub fn Cell.without(self, lost: [Int]) -> Cell {
+  var left = Cell { tables: [], backups: [] }
+  for at, each in @tables {
+    if not lost.has(at) { left.tables.push(each) }
+  }
+
+  for at, backup in @backups {
+    if not lost.has(@tables.size + at) { left.backups.push(backup) }
+  }
+
+  left
+}
+
+pub fn Cell.recover(edit self) { fusion.recover(edit @tables, edit @backups) }
+
 // With few controllers and keys, generated steps often meet.
 pub type OneOfFour = Int where 0 <= it < 4
 pub type SmallKey = Int where 0 <= it < 5

@@ -1,0 +1,116 @@
+import fusion { Backup, RecoveryRefused }
+import ./cells { Cell, Step, Value }
+
+test "any two lost parts come back as a mirror would have them" (steps: List<Step>) {
+  var cell = Cell.new(4), mirrors = List.filled(4, Map<Int, Value>())
+  for step in steps {
+    cell.take_step(step)
+    match step {
+      :put(controller, key, value) => mirrors[controller][key] = value
+      :remove(controller, key) => _ = mirrors[controller].swap_remove(key)
+    }
+  }
+
+  // A pair that names one part twice loses just that part, and there's no part 6.
+  for first in 0..7 {
+    for second in first..7 {
+      var left = cell.without([first, second])
+      if (first + second) % 2 == 1 {
+        left.tables.reverse()
+        left.backups.reverse()
+      }
+
+      left.recover()
+      expect left.tables.map(each => each.entries) == mirrors
+      expect left == cell
+    }
+  }
+}
+
+test "a cell of one or two controllers comes back from its backups alone" {
+  size = each(1, 2)
+  var cell = Cell.new(size)
+  cell.put(size - 1, 7, [1, 2, 3])
+  var left = cell.without([0, size - 1])
+  left.recover()
+  expect left == cell
+}
+
+// Three tables, of 1, 2 and 3 entries.
+fn sample_cell() -> Cell {
+  var cell = Cell.new(3)
+  for controller in 0..3 {
+    for key in 0..=controller { cell.put(controller, key, [u8(controller), u8(key), 0xff]) }
+  }
+
+  cell
+}
+
+fn expect_refusal(survivors: Cell, reason: RecoveryRefused) {
+  var cell = copy survivors
+  cell.recover() catch refusal {
+    expect refusal == reason
+    expect cell == survivors
+    return
+  }
+
+  panic("recovery should have been refused")
+}
+
+test "three lost parts are too many" {
+  expect_refusal(sample_cell().without([0, 1, 2]), :too_many_lost)
+  expect_refusal(sample_cell().without([0, 1, each(3, 4)]), :too_many_lost)
+  expect_refusal(sample_cell().without([2, 3, 4]), :too_many_lost)
+  expect_refusal(Cell { tables: [], backups: [] }, :too_many_lost)
+}
+
+test "a part can't be given twice, or come from a cell of another size" {
+  Cell { tables, backups } = sample_cell()
+  larger = Cell.new(4)
+  expect_refusal(Cell { tables: [tables[0], tables[0]], backups }, :not_one_cell)
+  expect_refusal(Cell { tables: [tables[0], larger.tables[3]], backups }, :not_one_cell)
+  expect_refusal(Cell { tables, backups: [backups[0], backups[0]] }, :not_one_cell)
+  expect_refusal(Cell { tables, backups: backups + [backups[0]] }, :not_one_cell)
+  expect_refusal(Cell { tables, backups: [backups[0], larger.backups[1]] }, :not_one_cell)
+}
+
+test "a survivor that's ahead of a backup is refused until the backup catches up" {
+  var cell = sample_cell()
+  update = cell.tables[2].put(0, [9, 9, 9])
+  for at in 0..2 {
+    expect_refusal(cell.without([0]), :disagreement(2))
+    _ = cell.backups[at].apply(update)
+  }
+
+  var left = cell.without([0])
+  left.recover()
+  expect left.tables[0].entries == cell.tables[0].entries
+}
+
+test "a survivor that's behind the backups is refused" {
+  var cell = sample_cell()
+  stale = copy cell.tables[1]
+  cell.remove(1, 0)
+  cell.tables[1] = stale
+  expect_refusal(cell.without([0, each(2, 3, 4)]), :disagreement(1))
+}
+
+test "backups that disagree on a lost table are refused, but either one will do alone" {
+  var cell = sample_cell()
+  _ = cell.backups[0].apply(cell.tables[1].put(0, [9, 9, 9]))
+  expect_refusal(cell.without([1, each(0, 1)]), :disagreement(1))
+
+  var acknowledged = cell.without([1, 3]), latest = cell.without([1, 4])
+  acknowledged.recover()
+  latest.recover()
+  expect acknowledged.tables[1].entries.get(0) == [1, 0, 0xff]
+  expect latest.tables[1].entries.get(0) == [9, 9, 9]
+}
+
+test "a survivor with the right count but the wrong key or value is refused" {
+  var cell = sample_cell(), twin = copy cell.tables[1]
+  cell.put(1, 5, [1, 1, 1])
+  _ = twin.put(each(5, 6, 0), [2, 2, 2])
+  cell.tables[1] = twin
+  expect_refusal(cell.without([2]), :damaged)
+}
