@@ -25,6 +25,9 @@ RecoveryRefused is Shown {
 
 // Takes a cell's surviving tables and backups, in any order, and adds the ones that are missing.
 // Afterward `tables[i]` is controller i's, and `backups` has the plain one and then the weighted.
+//
+// The surviving backups change too: they learn to refuse late updates from the lost tables. So if
+// you passed copies, put these in place of the originals.
 pub fn recover<K: Key + Copy + Owned, n>(
   edit tables: List<Table<K, n>>,
   edit backups: List<Backup<K, n>>,
@@ -33,12 +36,21 @@ pub fn recover<K: Key + Copy + Owned, n>(
   check_histories(tables, backups)
   tables.append(rebuild_tables(lost, tables, backups))
   tables.sort_by(each => each.controller)
+  for edit backup in backups {
+    for controller in lost { backup.note_rebuild(controller) }
+  }
 
   for parity in Parity.all {
     if not backups.any(backup => backup.parity == parity) { backups.push(fuse(parity, tables)) }
   }
 
   backups.sort_by(backup => Int(backup.parity))
+}
+
+fn History.after_rebuild(self) -> History { History { ..self, rebuilt_at: @rebuilt_at + [@count] } }
+
+fn Backup.note_rebuild(edit self, controller: Controller) {
+  @indexes[controller].history = @indexes[controller].history.after_rebuild()
 }
 
 // Lists the controllers that have no table. There has to be a backup left for each of them.
@@ -95,7 +107,7 @@ fn rebuild_tables<K: Key + Copy + Owned, n>(
     factors = isolating_factors(backups.map(backup => backup.parity), controller, lost.get(at + 1))
     entries = solve_entries(index.keys, remainders, factors)
     controller_count = backups[0].indexes.size
-    solved = Table { controller, controller_count, history: index.history, entries }
+    solved = Table { controller, controller_count, history: index.history.after_rebuild(), entries }
     take_out(edit remainders, backups, solved)
     rebuilt.push(solved)
   }

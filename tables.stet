@@ -11,14 +11,18 @@ pub type Table<K: Key + Copy + Owned, n> {
   pub readonly entries: Map<K, [u8; n]>,
 } where controller < controller_count
 
-// Says which updates a table has made, or which of them a backup has applied.
-pub data History { nonce: u64, count: Size = 0 }
+// Says which updates a table has made, or which of them a backup has applied. `rebuilt_at` has the
+// count at each time that recovery rebuilt the table.
+pub data History { nonce: u64, count: Size = 0, rebuilt_at: List<Size> = [] }
 
 // One change to a table, as the backups need it. A table numbers its updates from 1.
 pub type Update<K: Key + Copy + Owned, n> {
   pub readonly controller: Controller,
   pub readonly number: Size,
   nonce: u64,
+  // How many times its table had been rebuilt. A rebuilt table reuses the numbers of any updates
+  // that were still on their way, and this tells the two apart.
+  generation: Size,
   change: Change<K, n>,
 }
 
@@ -69,7 +73,13 @@ pub fn Table.remove(edit self, key: K) -> Update<K, n>? {
 
 fn Table.next_update(edit self, take change: Change<K, n>) -> Update<K, n> {
   @history.count += 1
-  Update { controller: @controller, number: @history.count, nonce: @history.nonce, change }
+  Update {
+    controller: @controller,
+    number: @history.count,
+    nonce: @history.nonce,
+    generation: @history.rebuilt_at.size,
+    change,
+  }
 }
 
 fn difference<n>(slot: Size, before: [u8; n], after: [u8; n]) -> Difference<n> {

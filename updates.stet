@@ -8,6 +8,8 @@ pub type Delivery = applied | repeated
 pub type UpdateRefused =
   // The update is from a table that this backup doesn't protect.
   | unknown_table
+  // The update's table has since been rebuilt without it, so it will never be applied.
+  | superseded
   // An earlier update is missing. This holds the number of the one to send next.
   | out_of_order(Int)
   // The update names a slot that its table doesn't have.
@@ -17,6 +19,7 @@ UpdateRefused is Shown {
   fn text(self) -> Text {
     match self {
       :unknown_table => "the update is from a table that this backup doesn't protect"
+      :superseded => "the update's table has been rebuilt without it"
       :out_of_order(next) => "update {next} has to be applied first"
       :damaged => "the update names a slot that its table doesn't have"
     }
@@ -54,12 +57,16 @@ pub fn Backup.apply(edit self, update: Update<K, n>) -> Delivery fails UpdateRef
 }
 
 fn History.has<K: Key + Copy + Owned, n>(self, update: Update<K, n>) -> Bool {
-  update.nonce == @nonce and update.number <= @count
+  if update.nonce != @nonce { return false }
+  if update.generation < @rebuilt_at.size { return update.number <= @rebuilt_at[update.generation] }
+  update.generation == @rebuilt_at.size and update.number <= @count
 }
 
 // Says why an update that isn't a repeat can't be applied next, or returns none if it can.
 fn KeyIndex.refusal<K: Key + Copy + Owned, n>(self, update: Update<K, n>) -> UpdateRefused? {
-  if update.nonce != @history.nonce { return :unknown_table }
+  generation = @history.rebuilt_at.size
+  if update.nonce != @history.nonce or update.generation > generation { return :unknown_table }
+  if update.generation < generation { return :superseded }
   if update.number != @history.count + 1 { return :out_of_order(@history.count + 1) }
 
   match update.change {

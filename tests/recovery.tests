@@ -22,7 +22,7 @@ test "any two lost parts come back as a mirror would have them" (steps: List<Ste
 
       left.recover()
       expect left.tables.map(each => each.entries) == mirrors
-      expect left == cell
+      expect_recovered(left, cell, [first, second])
     }
   }
 }
@@ -33,7 +33,21 @@ test "a cell of one or two controllers comes back from its backups alone" {
   cell.put(size - 1, 7, [1, 2, 3])
   var left = cell.without([0, size - 1])
   left.recover()
-  expect left == cell
+  expect_recovered(left, cell, [0, size - 1])
+}
+
+// All that differs from the original is that each lost table's history records its rebuild.
+fn expect_recovered(cell: Cell, original: Cell, lost: [Int]) {
+  expect cell.tables.size == original.tables.size
+  for at, before in original.tables {
+    after = cell.tables[at]
+    rebuilt_at: List<Size> = if lost.has(at) { [before.history.count] } else { [] }
+    expect after.controller == at and after.controller_count == before.controller_count
+    expect after.entries.entry_list() == before.entries.entry_list()
+    expect after.history == fusion.History { ..before.history, rebuilt_at }
+  }
+
+  expect cell.backups == [Backup.new(:plain, cell.tables), Backup.new(:weighted, cell.tables)]
 }
 
 // Three tables, of 1, 2 and 3 entries.
@@ -113,4 +127,32 @@ test "a survivor with the right count but the wrong key or value is refused" {
   _ = twin.put(each(5, 6, 0), [2, 2, 2])
   cell.tables[1] = twin
   expect_refusal(cell.without([2]), :damaged)
+}
+
+test "a lost table's late update can't take the place of its successor's" {
+  var cell = sample_cell()
+  delivered = cell.tables[1].put(0, [7, 7, 7])
+  cell.deliver(delivered)
+  late = cell.tables[1].put(0, [8, 8, 8])
+
+  for round in 0..3 {
+    cell = cell.without([1, each(0, 3)])
+    cell.recover()
+    for key in 0..2 {
+      for edit backup in cell.backups {
+        expect backup.apply(late) fails :superseded
+        expect backup.apply(delivered) == :repeated
+      }
+
+      cell.put(1, key, [u8(round), 9, 9])
+    }
+  }
+
+  expect cell.backups == [Backup.new(:plain, cell.tables), Backup.new(:weighted, cell.tables)]
+}
+
+test "a backup that was left out of a recovery refuses the rebuilt table's updates" {
+  var cell = sample_cell(), left = cell.without([1])
+  left.recover()
+  expect cell.backups[0].apply(left.tables[1].put(0, [9, 9, 9])) fails :unknown_table
 }
