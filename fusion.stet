@@ -10,6 +10,7 @@ part tables, backups, updates, recovery
 
 must only panic explicitly
 
+import bytes { Bytes }
 import ./field
 
 // Each controller needs its own weight in the field, which has 255 that aren't 0.
@@ -17,3 +18,8 @@ pub const max_controllers = 255
 
 pub type Controller = Int where 0 <= it < max_controllers
 pub type ControllerCount = Int where 1 <= it <= max_controllers
+
+// Updates, tables and backups can be sent between machines with std's `bytes`.
+pub Update<K: Bytes<For> + Key + Copy + Owned, n> is Bytes
+pub Table<K: Bytes<For> + Key + Copy + Owned, n> is Bytes
+pub Backup<K: Bytes<For> + Key + Copy + Owned, n> is Bytes

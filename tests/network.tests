@@ -1,0 +1,143 @@
+// A cell on a network that loses, repeats, delays and reorders messages. Updates go along a chain:
+// from a controller to the plain backup, and from there to the weighted one, which acknowledges.
+import bytes
+import fusion { Backup, Table, Update }
+import random
+import ./cells { Cell, Value }
+
+const controllers = 3
+const plain = 0
+const weighted = 1
+
+data Message { to: Int, update: List<u8> }
+
+data Network {
+  cell: Cell,
+  // Any message that was ever sent may arrive at any time, even after its sender is lost.
+  sent: List<Message> = [],
+  // What each controller, and then the plain backup's host, could send again.
+  kept: List<List<Message>>,
+  // Each table's contents after each of its updates, kept by plain mirroring.
+  versions: List<List<Map<Int, Value>>>,
+  acknowledged: List<Int>,
+}
+
+fn Network.new() -> Network {
+  Network {
+    cell: Cell.new(controllers),
+    kept: List.filled(controllers + 1, List<Message>()),
+    versions: List.filled_by(controllers, _ => List.filled(1, Map<Int, Value>())),
+    acknowledged: List.filled(controllers, 0),
+  }
+}
+
+fn Network.send(edit self, from: Int, message: Message) {
+  @kept[from].push_unique(message)
+  @sent.push_unique(message)
+}
+
+fn Network.change(edit self, controller: Int, key: Int, value: Value?) {
+  edit versions = @versions[controller]
+  var mirror = copy versions[versions.size - 1]
+  update = if value is some(bytes) {
+    mirror[key] = bytes
+    @cell.tables[controller].put(key, bytes)
+  } else {
+    mirror.swap_remove(key)
+    @cell.tables[controller].remove(key) else return
+  }
+
+  versions.push(mirror)
+  @send(controller, Message { to: plain, update: bytes.encode(update) })
+}
+
+fn decoded(message: Message) -> Update<Int, 3> {
+  bytes.try_decode<Update<Int, 3>>(message.update) else panic("an update should read back")
+}
+
+fn Network.receive(edit self, message: Message) {
+  update = decoded(message)
+  _ = @cell.backups[message.to].apply(update) catch refusal {
+    expect refusal is :out_of_order(_) | :superseded
+    return
+  }
+
+  if message.to == plain {
+    @send(controllers, Message { to: weighted, update: message.update })
+  } else {
+    @acknowledged[update.controller] = max(@acknowledged[update.controller], update.number)
+  }
+}
+
+fn Network.lose_and_recover(edit self, lost: [Int]) {
+  for part in lost {
+    if part < @kept.size { @kept[part].clear() }
+  }
+
+  // The survivors deliver what they've kept to the backups that are left.
+  var left = @cell.without(lost)
+  for message in @kept.flat_map(kept => kept) {
+    for edit backup in left.backups { _ = backup.apply(decoded(message)) }
+  }
+
+  left = Cell {
+    tables: bytes.try_decode<List<Table<Int, 3>>>(bytes.encode(left.tables)) else panic("tables"),
+    backups: bytes.try_decode<List<Backup<Int, 3>>>(bytes.encode(left.backups))
+      else panic("backups"),
+  }
+
+  left.recover()
+  for controller, each in left.tables {
+    count = each.history.count
+    expect count >= @acknowledged[controller]
+    expect each.entries == @versions[controller][count]
+    @versions[controller].truncate(count + 1)
+  }
+
+  @cell = left
+}
+
+test "no acknowledged update is lost, whatever the network does" (seed: u32) {
+  var network = Network.new(), rng = random.new(seed)
+  for _ in 0..120 {
+    controller = rng.below(controllers)
+    match rng.below(20) {
+      0 => network.lose_and_recover([rng.below(controllers + 2), rng.below(controllers + 2)])
+      1..=2 => network.change(controller, rng.below(4), none)
+      3..=6 => network.change(controller, rng.below(4), [u8(rng.below(256)), 0, u8(rng.below(256))])
+      else => {
+        recent = network.sent.last_items(if rng.chance(0.8) { 4 } else { network.sent.size })
+        if rng.choice(recent) is some(message) { network.receive(message) }
+      }
+    }
+  }
+
+  network.lose_and_recover([0, 1])
+}
+
+test "bytes that are cut short, or are for another size of value, don't read back" {
+  var cell = Cell.new(2)
+  update = cell.tables[0].put(1, [1, 2, 3])
+  cell.deliver(update)
+  expect bytes.try_decode<Update<Int, 4>>(bytes.encode(update)) is none
+
+  encoded = bytes.encode(cell.backups[0])
+  expect bytes.try_decode<Backup<Int, 4>>(encoded) is none
+  for size in 0..encoded.size {
+    expect bytes.try_decode<Backup<Int, 3>>(encoded[..size]) is none
+  }
+}
+
+test "with a backup to spare, recovery refuses one that has any bit flipped" {
+  var cell = Cell.new(2)
+  for key in 0..3 { cell.put(key % 2, key, [1, 2, u8(key)]) }
+
+  damaged = each(plain, weighted)
+  encoded = bytes.encode(cell.backups[damaged])
+  for bit in 0..8 * encoded.size {
+    var left = cell.without([0]), flipped = copy encoded
+    flipped[bit / 8] ^= u8(1) << (bit % 8)
+    left.backups[damaged] = bytes.try_decode<Backup<Int, 3>>(flipped) else continue
+    expect left.recover() fails _
+  }
+}
