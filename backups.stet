@@ -50,13 +50,10 @@ pub fn Backup.new(parity: Parity, tables: [Table<K, n>]) -> Backup<K, n> fails N
 fn fuse<K: Key + Copy + Owned, n>(parity: Parity, tables: [Table<K, n>]) -> Backup<K, n> {
   require 1 <= tables.size <= max_controllers
 
-  var largest: Size = 0
-  for each in tables { largest = max(largest, each.entries.size) }
-
-  var slots = List.filled(largest, [u8(0); n])
-  for each in tables { add_table(edit slots, parity, each) }
-
   indexes = tables.map(each => KeyIndex { history: each.history, keys: each.entries.keys() })
+  largest = indexes.max_by(index => index.keys.size) else panic("a cell has a table")
+  var slots = List.filled(largest.keys.size, [u8(0); n])
+  for each in tables { add_table(edit slots, parity, each) }
   Backup { parity, indexes, slots }
 }
 
@@ -75,5 +72,7 @@ pub fn Backup.slot_count(self) -> Size { @slots.size }
 
 // Says which of a controller's updates this backup has, or none if there's no such controller.
 pub fn Backup.history(self, controller: Controller) -> History? {
+  claim result == if controller < @indexes.size { some(@indexes[controller].history) } else { none }
+
   @indexes.get(controller)?.history
 }

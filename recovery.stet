@@ -32,6 +32,12 @@ pub fn recover<K: Key + Copy + Owned, n>(
   edit tables: List<Table<K, n>>,
   edit backups: List<Backup<K, n>>,
 ) fails RecoveryRefused {
+  claim if fails {
+    identical(tables, old tables) and identical(backups, old backups)
+  }
+
+  claim if succeeds { all_agree(old tables, old backups) }
+
   lost = lost_controllers(tables, backups)
   check_histories(tables, backups)
   tables.append(rebuild_tables(lost, tables, backups))
@@ -50,6 +56,9 @@ pub fn recover<K: Key + Copy + Owned, n>(
 fn History.after_rebuild(self) -> History { History { ..self, rebuilt_at: @rebuilt_at + [@count] } }
 
 fn Backup.note_rebuild(edit self, controller: Controller) {
+  require controller < @indexes.size
+  claim @indexes.size == old @indexes.size
+
   @indexes[controller].history = @indexes[controller].history.after_rebuild()
 }
 
@@ -58,19 +67,27 @@ fn lost_controllers<K: Key + Copy + Owned, n>(
   tables: [Table<K, n>],
   backups: [Backup<K, n>],
 ) -> List<Controller> fails RecoveryRefused {
+  claim if succeeds { is_solvable(result, tables, backups) }
+  claim if succeeds { 1 <= result.size + tables.size <= max_controllers }
+
   size =
     backups.first()?.indexes.size else tables.first()?.controller_count else fail :too_many_lost
   if backups.size > 2 or backups.any(backup => backup.indexes.size != size) { fail :not_one_cell }
   if backups is [a, b] and a.parity == b.parity { fail :not_one_cell }
 
   var has_survived = List.filled(size, false)
-  for each in tables {
+  for at, each in tables {
+    invariant has_survived.count(flag => flag) == at
+
     if each.controller_count != size or has_survived[each.controller] { fail :not_one_cell }
     has_survived[each.controller] = true
   }
 
   var lost = List<Controller>()
   for controller in 0..size {
+    invariant lost.size + has_survived[..controller].count(flag => flag) == controller
+    invariant every at, each in lost { each < controller and (at == 0 or lost[at - 1] < each) }
+
     if not has_survived[controller] { lost.push(controller) }
   }
 
@@ -78,10 +95,26 @@ fn lost_controllers<K: Key + Copy + Owned, n>(
   lost
 }
 
+// There are as many independent equations as unknowns, and every backup knows every controller.
+spec fn is_solvable<K: Key + Copy + Owned, n>(
+  lost: [Controller],
+  tables: [Table<K, n>],
+  backups: [Backup<K, n>],
+) -> Bool {
+  lost.size <= backups.size <= 2
+    and (lost.size < 2 or (lost[0] != lost[1] and backups[0].parity != backups[1].parity))
+    and every backup in backups {
+      (every controller in lost { controller < backup.indexes.size })
+        and every each in tables { each.controller < backup.indexes.size }
+    }
+}
+
 // Sums taken at different moments would solve to values that no table ever held. So each table has
 // to agree with each backup, and the backups with each other, on the lost tables too.
 fn check_histories<K: Key + Copy + Owned, n>(tables: [Table<K, n>], backups: [Backup<K, n>])
     fails RecoveryRefused {
+  claim succeeds == all_agree(tables, backups)
+
   for backup in backups {
     for each in tables {
       if backup.history(each.controller) != each.history { fail :disagreement(each.controller) }
@@ -93,18 +126,37 @@ fn check_histories<K: Key + Copy + Owned, n>(tables: [Table<K, n>], backups: [Ba
   }
 }
 
+spec fn all_agree<K: Key + Copy + Owned, n>(
+  tables: [Table<K, n>],
+  backups: [Backup<K, n>],
+) -> Bool {
+  every backup in backups {
+    (every each in tables { backup.history(each.controller) == each.history })
+      and every controller, index in backups[0].indexes {
+        backup.history(controller) == index.history
+      }
+  }
+}
+
 fn rebuild_tables<K: Key + Copy + Owned, n>(
   lost: [Controller],
   tables: [Table<K, n>],
   backups: [Backup<K, n>],
 ) -> List<Table<K, n>> fails RecoveryRefused {
-  var remainders = backups.map(backup => Remainder { parity: backup.parity, sums: backup.slots })
+  proved require is_solvable(lost, tables, backups)
+  claim if succeeds { result.size == lost.size }
+
+  // Each backup's slots, less the tables that are known so far.
+  var remainders = backups.map(backup => backup.slots)
   for each in tables { take_out(edit remainders, backups, each) }
 
   var rebuilt = List<Table<K, n>>()
   for at, controller in lost {
     index = backups[0].indexes[controller]
     factors = isolating_factors(backups.map(backup => backup.parity), controller, lost.get(at + 1))
+
+    // The keys come from the first backup, and the second may be too short for them.
+    if remainders.any(sums => sums.size < index.keys.size) { fail :damaged }
     entries = solve_entries(index.keys, remainders, factors)
     controller_count = backups[0].indexes.size
     solved = Table { controller, controller_count, history: index.history.after_rebuild(), entries }
@@ -113,27 +165,40 @@ fn rebuild_tables<K: Key + Copy + Owned, n>(
   }
 
   // Every table has now been taken out, so anything that's left is damage.
-  if remainders.any(remainder => remainder.sums.any(sum => sum != [0; n])) { fail :damaged }
+  if remainders.any(sums => sums.any(sum => sum != [0; n])) { fail :damaged }
   rebuilt
 }
 
-// A backup's slots, less the tables that are known so far.
-data Remainder<n> { parity: Parity, sums: List<[u8; n]> }
-
 fn take_out<K: Key + Copy + Owned, n>(
-  edit remainders: [Remainder<n>],
+  edit remainders: [List<[u8; n]>],
   backups: [Backup<K, n>],
   known: Table<K, n>,
 ) fails RecoveryRefused {
+  proved require have_same_sizes(remainders, backups)
+  proved require every backup in backups { known.controller < backup.indexes.size }
+  claim have_same_sizes(remainders, backups)
+
   for at, backup in backups {
     if backup.indexes[known.controller].keys != known.entries.keys() { fail :damaged }
-    add_table(edit remainders[at].sums, backup.parity, known)
+    add_table(edit remainders[at], backup.parity, known)
   }
+}
+
+spec fn have_same_sizes<K: Key + Copy + Owned, n>(
+  remainders: [List<[u8; n]>],
+  backups: [Backup<K, n>],
+) -> Bool {
+  remainders.size == backups.size
+    and every at, backup in backups { remainders[at].size == backup.slots.size }
 }
 
 // Returns what to multiply each remainder by, so that the products add up to the wanted table's
 // value. If another table is still in the remainders, the factors cancel it, by Cramer's rule.
 fn isolating_factors(parities: [Parity], wanted: Controller, other: Controller?) -> List<u8> {
+  require parities.size >= 1
+  require other is none or (other != wanted and parities.size >= 2 and parities[0] != parities[1])
+  claim result.size <= parities.size
+
   first = parities[0]
   unwanted = other else return [field.inverse(first.weight(wanted))]
 
@@ -146,16 +211,17 @@ fn isolating_factors(parities: [Parity], wanted: Controller, other: Controller?)
 
 fn solve_entries<K: Key + Copy + Owned, n>(
   keys: [K],
-  remainders: [Remainder<n>],
+  remainders: [List<[u8; n]>],
   factors: [u8],
 ) -> Map<K, [u8; n]> {
+  proved require factors.size <= remainders.size,
+    every sums in remainders { keys.size <= sums.size }
+
   var entries = Map<K, [u8; n]>()
   entries.reserve(keys.size)
   for slot, key in keys {
     var value = [u8(0); n]
-    for at, factor in factors {
-      field.add_multiple(edit value, factor, remainders[at].sums[slot])
-    }
+    for at, factor in factors { field.add_multiple(edit value, factor, remainders[at][slot]) }
 
     entries[key] = value
   }

@@ -51,6 +51,13 @@ pub fn Table.new(
 
 // Adds an entry or replaces its value, and returns the update for the backups.
 pub fn Table.put(edit self, key: K, value: [u8; n]) -> Update<K, n> {
+  claim @entries.get(key) == value
+  claim every other: K {
+    other == key or @entries.get(other) == (old @entries).get(other)
+  }
+
+  claim result.number == @history.count and @history.count == old @history.count + 1
+
   size = @entries.size
   slot = @entries.position_or_insert(key, value)
   if slot == size { return @next_update(:append(key, value)) }
@@ -64,6 +71,18 @@ pub fn Table.put(edit self, key: K, value: [u8; n]) -> Update<K, n> {
 // Removes an entry, and returns the update for the backups. If the key isn't there, nothing changes
 // and there's no update.
 pub fn Table.remove(edit self, key: K) -> Update<K, n>? {
+  claim not @entries.has(key)
+  claim every other: K {
+    other == key or @entries.get(other) == (old @entries).get(other)
+  }
+
+  claim (result is not none) == (old @entries).has(key)
+  claim if result is some(update) {
+    update.number == @history.count and @history.count == old @history.count + 1
+  } else {
+    identical(self, old self)
+  }
+
   slot = try @entries.position(key)
   last = @entries.value_at(@entries.size - 1)
   change = Change<K, n>.remove(difference(slot, @entries.value_at(slot), last), last)

@@ -29,6 +29,17 @@ UpdateRefused is Shown {
 // Applies an update, unless the backup already has it. Each controller's updates have to come in
 // order, but the two backups may see different controllers' updates in different orders.
 pub fn Backup.apply(edit self, update: Update<K, n>) -> Delivery fails UpdateRefused {
+  claim if (old self).has_applied(update) { succeeds and result == :repeated }
+  claim if (old self).is_waiting_for(update) { succeeds and result == :applied }
+  claim if not (old self).has_applied(update) and not (old self).is_waiting_for(update) { fails }
+  claim if not (old self).is_waiting_for(update) { identical(self, old self) }
+
+  // No update is ever forgotten, so none can be applied twice.
+  claim if succeeds { @has_applied(update) and not @is_waiting_for(update) }
+  claim every other: Update<K, n> {
+    if (old self).has_applied(other) { @has_applied(other) }
+  }
+
   if update.controller >= @indexes.size { fail :unknown_table }
   edit index = @indexes[update.controller]
   if index.history.has(update) { return :repeated }
@@ -81,4 +92,25 @@ fn KeyIndex.refusal<K: Key + Copy + Owned, n>(self, update: Update<K, n>) -> Upd
 
 fn is_in_use<K: Key + Copy + Owned>(indexes: [KeyIndex<K>], slot: Size) -> Bool {
   indexes.any(index => index.keys.size > slot)
+}
+
+// The claims on `apply` are written in these terms, which share no code with it.
+
+spec fn Backup.has_applied(self, update: Update<K, n>) -> Bool {
+  index = @indexes.get(update.controller) else return false
+  counts_by_generation = index.history.rebuilt_at + [index.history.count]
+  update.nonce == index.history.nonce
+    and update.generation < counts_by_generation.size
+    and update.number <= counts_by_generation[update.generation]
+}
+
+spec fn Backup.is_waiting_for(self, update: Update<K, n>) -> Bool {
+  index = @indexes.get(update.controller) else return false
+  update.nonce == index.history.nonce
+    and update.generation == index.history.rebuilt_at.size
+    and update.number == index.history.count + 1
+    and match update.change {
+      :append(_, _) => true
+      :overwrite(changed) | :remove(changed, _) => changed.slot < index.keys.size
+    }
 }

@@ -156,3 +156,10 @@ test "a backup that was left out of a recovery refuses the rebuilt table's updat
   left.recover()
   expect cell.backups[0].apply(left.tables[1].put(0, [9, 9, 9])) fails :unknown_table
 }
+
+test "backups with the same counts but different keys for a lost table are refused" {
+  var cell = sample_cell(), twin = copy cell.tables[2]
+  _ = cell.backups[0].apply(cell.tables[2].put(5, [1, 1, 1]))
+  _ = cell.backups[1].apply(twin.put(each(0, 6), [1, 1, 1]))
+  expect_refusal(cell.without([2, each(0, 2)]), :damaged)
+}
