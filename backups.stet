@@ -76,3 +76,12 @@ pub fn Backup.history(self, controller: Controller) -> History? {
 
   @indexes.get(controller)?.history
 }
+
+// Frees the spare room that a backup keeps for growth, as a List does. It copies the slots, so it
+// suits a quiet moment after the tables have shrunk.
+pub fn Backup.shrink_to_fit(edit self) {
+  claim identical(self, old self)
+
+  @slots.shrink_to_fit()
+  for edit index in @indexes { index.keys.shrink_to_fit() }
+}

@@ -74,3 +74,11 @@ test "an update from a controller outside the cell is refused" {
   var cell = Cell.new(2), stranger = Table<Int, 3>.new(2, 3, nonce: 102)
   expect cell.backups[0].apply(stranger.put(1, [9, 9, 9])) fails :unknown_table
 }
+
+test "freeing spare room leaves a backup as it was" {
+  var cell = Cell.new(2)
+  for key in 0..20 { cell.put(0, key, [1, 2, u8(key)]) }
+  for key in 0..17 { cell.remove(0, key) }
+  cell.backups[1].shrink_to_fit()
+  expect cell.backups[1] == Backup.new(:weighted, cell.tables)
+}
