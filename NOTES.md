@@ -13,3 +13,10 @@
 5. An update or a recovery that's refused changes nothing.
 6. An update costs a backup the same parity work, however large the tables are.
 7. A late update from a table that I've lost can't spoil the one that took its place.
+
+## Other rules
+- A `put` of the value that a key already has is still an update, and has to be delivered.
+- An update from a table that has since been rebuilt is a repeat if the rebuilt table includes it, and is otherwise refused as `:superseded`.
+- Each rebuild of a table adds 8 bytes to its history for good, in the table and in each backup.
+- Recovery with nothing lost succeeds if the survivors agree, and only puts them in order.
+- With both backups lost, there's nothing to check the tables against, so they're backed up as they are.

@@ -1,2 +1,71 @@
 # fusion
-Protects several live keyed tables with two shared parity tables, and rebuilds any two that are lost.
+Protects up to 255 live keyed tables with just two backups, and rebuilds any two that are lost. It was made for a robot cell whose controllers have no room to mirror each other's tables.
+
+A backup stores one finite-field sum of all the tables' values, slot by slot, and a list of each table's keys. A removal moves a table's last entry into the hole, so a backup has only as many value slots as the largest table. Each change is applied straight to the sums, with at most two multiply-and-adds of a value.
+
+## Using it
+Add the package with `stet add DIR robots/fusion`, where DIR is this folder.
+
+```stet
+import robots/fusion { Backup, Table }
+
+fn main() {
+  // Three controllers, with text keys and values of 2 bytes.
+  var tables = List.filled_by(3, at => Table<Text, 2>.new(at, 3, Random.bytes(8).load_le64(0)))
+  var backups: List<Backup<Text, 2>> = [Backup.new(:plain, tables), Backup.new(:weighted, tables)]
+
+  // Each change returns an update, which is acknowledged once both backups have applied it.
+  for update in [tables[0].put("elbow", [4, 5]), tables[1].put("jaw", [3, 0])] {
+    for edit backup in backups { _ = backup.apply(update) }
+  }
+
+  tables.remove_range(0, 2)  // Two controllers are lost.
+  fusion.recover(edit tables, edit backups)
+  Console.print("{tables[0].entries["elbow"].map(byte => Int(byte))}")  // [4, 5]
+}
+```
+
+demo/main.stet is a longer example. A key is any type that a Map accepts, and all of a cell's values have the same number of bytes. The package does no input or output. To send an `Update`, a `Table` or a `Backup` to another machine, use `bytes.encode` and `bytes.try_decode`, over a link that has its own checksum.
+
+| Call | What it does |
+|-|-|
+| `Table.new(controller, controller_count, nonce)` | Starts an empty table. Use a new nonce each time, so that backups can't mistake it for an earlier table. |
+| `put(key, value)`, `remove(key)` | Change a table, and return the update. Removing an absent key returns none. |
+| `entries` | A table's contents, as a read-only Map. |
+| `Backup.new(parity, tables)` | Makes the `:plain` or the `:weighted` backup of all the tables, which needn't be empty. |
+| `apply(update)` | Returns `:applied` or `:repeated`, or fails with `UpdateRefused`, as it does if an earlier update is missing. |
+| `slot_count()`, `history(controller)` | Say how large a backup is, and how many of a controller's updates it has. |
+| `shrink_to_fit()` | Frees the spare room that a backup keeps for growth. |
+| `recover(edit tables, edit backups)` | Takes the survivors and adds what's missing, or fails with `RecoveryRefused`. A lost backup counts as one of the two losses. |
+
+### Across machines
+1. **Send each update along a chain:** from its controller to one backup, and from there to the other, which acknowledges it. Each sender keeps the update until then, and sends it again as needed. That way, if controllers are lost, the second backup can always catch up with the first.
+2. **Before a recovery,** pause changes, and deliver what the survivors have kept. `:disagreement` names a controller whose updates haven't all arrived. If only one table is lost, you can instead leave out a backup that lags, and it's rebuilt too.
+3. **After a recovery,** install the rebuilt tables and *both* backups, since those now refuse late updates from the lost tables.
+
+## Speed
+Measured by bench/main.stet, on one core of a Xeon with AVX-512, where runs vary by up to half. An update's time covers the table and both backups, without encoding.
+
+| Tables | Slots | Bytes in a value | An update | Recovering two tables |
+|-:|-:|-:|-:|-:|
+| 4 | 1,000 | 16 | 35 ns | 0.1 ms |
+| 4 | 1,000 | 1,024 | 180 ns | 3 ms |
+| 255 | 1,000 | 16 | 110 ns | 1.5 ms |
+| 4 | 490,000 | 16 | 150 ns | 90 ms |
+
+## What's proved
+- A backup has exactly as many value slots as its longest list of keys. That each list matches its table is tested, and checked in every recovery.
+- A repeated update is ignored, and so is never applied twice. The next update in order is accepted, unless it names a slot that its table doesn't have, and any other is refused. An update that's ignored or refused changes nothing.
+- Applying an update takes at most two multiply-and-adds of a value.
+- Recovery succeeds only if every surviving table and backup has the same update counts as every surviving backup. If it's refused, it changes nothing.
+- `put` and `remove` change just their own key, and number their updates one after another.
+- No index or arithmetic in the package can panic, short of 2^56 updates to one table. `Table.new` does if the controller isn't in the cell.
+
+The proofs are checked for the key types and value sizes that this project uses: u32, Int and Text, and several sizes from 1 to 65,536 bytes.
+
+## What's only tested
+- **That recovery succeeds, and returns the right keys and values.** Tests compare it with plain mirrors after generated changes, and on a network that loses, repeats and reorders updates. test/largest.stet loses every pair in a cell of 255.
+- That an updated backup equals one made afresh, and that a lost table's late updates are refused.
+- The field's arithmetic, on every pair of bytes.
+
+Each recovery also checks at run time that the tables add up to the surviving backups. With a backup to spare, that catches a damaged one. With none to spare, damaged values can go unnoticed.
