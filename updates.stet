@@ -10,6 +10,9 @@ pub type UpdateRefused =
   | unknown_table
   // The update's table has since been rebuilt without it, so it will never be applied.
   | superseded
+  // The update's table went back to an earlier state, and then made changes other than the ones
+  // that this backup has. It will never be applied.
+  | diverged
   // An earlier update is missing. This holds the number of the one to send next.
   | out_of_order(Int)
   // The update names a slot that its table doesn't have.
@@ -20,6 +23,7 @@ UpdateRefused is Shown {
     match self {
       :unknown_table => "the update is from a table that this backup doesn't protect"
       :superseded => "the update's table has been rebuilt without it"
+      :diverged => "the update's table has made changes other than the ones that this backup has"
       :out_of_order(next) => "update {next} has to be applied first"
       :damaged => "the update names a slot that its table doesn't have"
     }

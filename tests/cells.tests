@@ -1,5 +1,5 @@
 // Helpers for the other tests.
-import fusion { Backup, Table, Update }
+import fusion { Backup, RecoveryRefused, Table, Update }
 
 pub type Value = [u8; 3]
 
@@ -37,6 +37,17 @@ pub fn Cell.without(self, lost: [Int]) -> Cell {
 }
 
 pub fn Cell.recover(edit self) { fusion.recover(edit @tables, edit @backups) }
+
+pub fn expect_refusal(survivors: Cell, reason: RecoveryRefused) {
+  var cell = copy survivors
+  cell.recover() catch refusal {
+    expect refusal == reason
+    expect cell == survivors
+    return
+  }
+
+  panic("recovery should have been refused")
+}
 
 // With few controllers and keys, generated steps often meet.
 pub type OneOfFour = Int where 0 <= it < 4

@@ -1,5 +1,5 @@
-import fusion { Backup, RecoveryRefused }
-import ./cells { Cell, Step, Value }
+import fusion { Backup }
+import ./cells { Cell, Step, Value, expect_refusal }
 
 test "any two lost parts come back as a mirror would have them" (steps: List<Step>) {
   var cell = Cell.new(4), mirrors = List.filled(4, Map<Int, Value>())
@@ -58,17 +58,6 @@ fn sample_cell() -> Cell {
   }
 
   cell
-}
-
-fn expect_refusal(survivors: Cell, reason: RecoveryRefused) {
-  var cell = copy survivors
-  cell.recover() catch refusal {
-    expect refusal == reason
-    expect cell == survivors
-    return
-  }
-
-  panic("recovery should have been refused")
 }
 
 test "three lost parts are too many" {
