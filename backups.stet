@@ -21,6 +21,7 @@ pub type Backup<K: Key + Copy + Owned, n> {
   slots: List<[u8; n]>,
 }
   claim 1 <= @indexes.size <= max_controllers
+  claim every index in @indexes { index.history.is_in_order() }
 
   // A backup has exactly as many slots as the largest table has keys.
   claim every index in @indexes { index.keys.size <= @slots.size }

@@ -2,7 +2,7 @@
 // lost.
 //
 // Each controller of a cell changes its own Table, and each change returns an Update for the
-// backups. A key is any type that a Map accepts, and a value is n bytes.
+// backups. A key is any type that a Map accepts and `bytes` can write, and a value is n bytes.
 
 pub module
 
@@ -11,6 +11,8 @@ part tables, backups, updates, recovery
 must only panic explicitly
 
 import bytes { Bytes }
+import splitmix
+import xxh
 import ./field
 
 // Each controller needs its own weight in the field, which has 255 that aren't 0.

@@ -28,6 +28,32 @@ test "an update of a slot that its table doesn't have is refused" {
 
   changed = Difference { slot: 0, bytes: [u8(9)] }
   change = each(Change<Int, 1>.overwrite(changed), Change<Int, 1>.remove(changed, [9]))
-  expect backup.apply(tables[0].next_update(change)) fails :damaged
+  expect backup.apply(tables[0].next_update(change, digest: 1)) fails :damaged
   expect backup == before
+}
+
+test "a survivor with the right history but the wrong key or value is damaged" {
+  var tables = List.filled_by(2, controller => Table<Int, 1>.new(controller, 2, nonce: 7))
+  _ = tables[0].put(0, [1])
+  var twin = copy tables[0]
+  _ = tables[0].put(5, [1])
+  _ = twin.put(each(5, 6, 0), [2])
+  twin.history = tables[0].history
+
+  var backups: List<Backup<Int, 1>> = [Backup.new(:plain, tables), Backup.new(:weighted, tables)]
+  var survivors: List<Table<Int, 1>> = [twin]
+  expect recover(edit survivors, edit backups) fails :damaged
+}
+
+test "backups with the same history but different keys for a lost table are damaged" {
+  var tables = List.filled_by(2, controller => Table<Int, 1>.new(controller, 2, nonce: 7))
+  _ = tables[1].put(0, [1])
+  var twins = copy tables
+  _ = tables[1].put(5, [1])
+  _ = twins[1].put(each(0, 6), [1])
+  twins[1].history = tables[1].history
+
+  var backups: List<Backup<Int, 1>> = [Backup.new(:plain, tables), Backup.new(:weighted, twins)]
+  tables.truncate(each(0, 1))
+  expect recover(edit tables, edit backups) fails :damaged
 }

@@ -10,10 +10,17 @@ pub type Table<K: Key + Copy + Owned, n> {
   pub readonly history: History,
   pub readonly entries: Map<K, [u8; n]>,
 } where controller < controller_count
+  claim @history.is_in_order()
 
-// Says which updates a table has made, or which of them a backup has applied. `rebuilt_at` has the
-// count at each time that recovery rebuilt the table.
-pub data History { nonce: u64, count: Size = 0, rebuilt_at: List<Size> = [] }
+// Says which updates a table has made, or which of them a backup has applied. A table that goes
+// back to a saved state uses its numbers again, so `digest` is a hash of all the changes, in order.
+// `rebuilt_at` has the count at each time that recovery rebuilt the table.
+pub data History { nonce: u64, count: Size = 0, digest: u64, rebuilt_at: List<Size> = [] }
+
+// No rebuild comes after the latest update.
+spec fn History.is_in_order(self) -> Bool {
+  every earlier in @rebuilt_at { earlier <= @count }
+}
 
 // One change to a table, as the backups need it. A table numbers its updates from 1.
 pub type Update<K: Key + Copy + Owned, n> {
@@ -23,6 +30,9 @@ pub type Update<K: Key + Copy + Owned, n> {
   // How many times its table had been rebuilt. A rebuilt table reuses the numbers of any updates
   // that were still on their way, and this tells the two apart.
   generation: Size,
+  // Its table's digest, before and after the change.
+  follows: u64,
+  digest: u64,
   change: Change<K, n>,
 }
 
@@ -46,26 +56,34 @@ pub fn Table.new(
 ) -> Table<K, n> {
   require controller < controller_count
 
-  Table { controller, controller_count, history: History { nonce }, entries: Map() }
+  Table { controller, controller_count, history: History { nonce, digest: 0 }, entries: Map() }
 }
 
 // Adds an entry or replaces its value, and returns the update for the backups.
-pub fn Table.put(edit self, key: K, value: [u8; n]) -> Update<K, n> {
+pub fn Table.put<K: Bytes<bytes.Anywhere> + Key + Copy + Owned, n>(
+  edit self,
+  key: K,
+  value: [u8; n],
+) -> Update<K, n> {
   claim @entries.get(key) == value
   claim every other: K {
     other == key or @entries.get(other) == (old @entries).get(other)
   }
 
   claim result.number == @history.count and @history.count == old @history.count + 1
+  claim result.follows == old @history.digest and result.digest == @history.digest
 
   size = @entries.size
   slot = @entries.position_or_insert(key, value)
-  if slot == size { return @next_update(:append(key, value)) }
+  if slot == size {
+    digest = chain(@history.digest, :append, xxh.xxh64(bytes.encode(key)), value)
+    return @next_update(:append(key, value), digest)
+  }
 
   edit stored = @entries.value_at(slot)
   change = Change<K, n>.overwrite(difference(slot, stored, value))
   stored = value
-  @next_update(change)
+  @next_update(change, chain(@history.digest, :overwrite, u64(slot), value))
 }
 
 // Removes an entry, and returns the update for the backups. If the key isn't there, nothing changes
@@ -78,7 +96,10 @@ pub fn Table.remove(edit self, key: K) -> Update<K, n>? {
 
   claim (result is not none) == (old @entries).has(key)
   claim if result is some(update) {
-    update.number == @history.count and @history.count == old @history.count + 1
+    update.number == @history.count
+      and @history.count == old @history.count + 1
+      and update.follows == old @history.digest
+      and update.digest == @history.digest
   } else {
     identical(self, old self)
   }
@@ -87,18 +108,30 @@ pub fn Table.remove(edit self, key: K) -> Update<K, n>? {
   last = @entries.value_at(@entries.size - 1)
   change = Change<K, n>.remove(difference(slot, @entries.value_at(slot), last), last)
   @entries.swap_remove(key)
-  @next_update(change)
+  @next_update(change, chain(@history.digest, :remove, u64(slot), []))
 }
 
-fn Table.next_update(edit self, take change: Change<K, n>) -> Update<K, n> {
+fn Table.next_update(edit self, take change: Change<K, n>, digest: u64) -> Update<K, n> {
+  follows = replace(edit @history.digest, digest)
   @history.count += 1
   Update {
     controller: @controller,
     number: @history.count,
     nonce: @history.nonce,
     generation: @history.rebuilt_at.size,
+    follows,
+    digest,
     change,
   }
+}
+
+type ChangeKind = append | overwrite | remove
+
+// Adds a change to a digest. `entry` is the hash of a new key, or the slot of an old one, whose key
+// and value are in the digest already.
+fn chain(digest: u64, kind: ChangeKind, entry: u64, value: [u8]) -> u64 {
+  with_kind = splitmix.mix(digest ^ u64(Int(kind)))
+  xxh.xxh64(value, seed: splitmix.mix(with_kind ^ entry))
 }
 
 fn difference<n>(slot: Size, before: [u8; n], after: [u8; n]) -> Difference<n> {

@@ -2,7 +2,9 @@
 
 part of fusion
 
-// Either way, the backup now has the update, and can say so to its sender.
+// Either way, the sender needn't send the update again. A backup keeps no log, so it takes any
+// update that's numbered before its latest for a repeat. README.md says how a restarted controller
+// keeps clear of that.
 pub type Delivery = applied | repeated
 
 pub type UpdateRefused =
@@ -33,23 +35,34 @@ UpdateRefused is Shown {
 // Applies an update, unless the backup already has it. Each controller's updates have to come in
 // order, but the two backups may see different controllers' updates in different orders.
 pub fn Backup.apply(edit self, update: Update<K, n>) -> Delivery fails UpdateRefused {
-  claim if (old self).has_applied(update) { succeeds and result == :repeated }
+  claim if (old self).counts_as_repeat(update) { succeeds and result == :repeated }
   claim if (old self).is_waiting_for(update) { succeeds and result == :applied }
-  claim if not (old self).has_applied(update) and not (old self).is_waiting_for(update) { fails }
+  claim if not (old self).counts_as_repeat(update) and not (old self).is_waiting_for(update) {
+    fails
+  }
+
   claim if not (old self).is_waiting_for(update) { identical(self, old self) }
+  claim (fails :diverged) == (old self).conflicts_with(update)
 
   // No update is ever forgotten, so none can be applied twice.
-  claim if succeeds { @has_applied(update) and not @is_waiting_for(update) }
+  claim if succeeds { @counts_as_repeat(update) and not @is_waiting_for(update) }
   claim every other: Update<K, n> {
-    if (old self).has_applied(other) { @has_applied(other) }
+    if (old self).counts_as_repeat(other) { @counts_as_repeat(other) }
   }
 
   if update.controller >= @indexes.size { fail :unknown_table }
   edit index = @indexes[update.controller]
-  if index.history.has(update) { return :repeated }
+  if index.history.has_number_of(update) {
+    // With no log, only the latest update can be compared.
+    is_latest = update.number == index.history.count
+    if is_latest and update.digest != index.history.digest { fail :diverged }
+    return :repeated
+  }
+
   if index.refusal(update) is some(reason) { fail reason }
 
   index.history.count = update.number
+  index.history.digest = update.digest
   weight = @parity.weight(update.controller)
   match update.change {
     :append(key, value) => {
@@ -71,18 +84,19 @@ pub fn Backup.apply(edit self, update: Update<K, n>) -> Delivery fails UpdateRef
   :applied
 }
 
-fn History.has<K: Key + Copy + Owned, n>(self, update: Update<K, n>) -> Bool {
+fn History.has_number_of<K: Key + Copy + Owned, n>(self, update: Update<K, n>) -> Bool {
   if update.nonce != @nonce { return false }
   if update.generation < @rebuilt_at.size { return update.number <= @rebuilt_at[update.generation] }
   update.generation == @rebuilt_at.size and update.number <= @count
 }
 
-// Says why an update that isn't a repeat can't be applied next, or returns none if it can.
+// Says why an update with a new number can't be applied next, or returns none if it can.
 fn KeyIndex.refusal<K: Key + Copy + Owned, n>(self, update: Update<K, n>) -> UpdateRefused? {
   generation = @history.rebuilt_at.size
   if update.nonce != @history.nonce or update.generation > generation { return :unknown_table }
   if update.generation < generation { return :superseded }
   if update.number != @history.count + 1 { return :out_of_order(@history.count + 1) }
+  if update.follows != @history.digest { return :diverged }
 
   match update.change {
     :append(_, _) => none
@@ -100,19 +114,34 @@ fn is_in_use<K: Key + Copy + Owned>(indexes: [KeyIndex<K>], slot: Size) -> Bool 
 
 // The claims on `apply` are written in these terms, which share no code with it.
 
-spec fn Backup.has_applied(self, update: Update<K, n>) -> Bool {
-  index = @indexes.get(update.controller) else return false
-  counts_by_generation = index.history.rebuilt_at + [index.history.count]
-  update.nonce == index.history.nonce
+spec fn History.has_reached<K: Key + Copy + Owned, n>(self, update: Update<K, n>) -> Bool {
+  counts_by_generation = @rebuilt_at + [@count]
+  update.nonce == @nonce
     and update.generation < counts_by_generation.size
     and update.number <= counts_by_generation[update.generation]
 }
 
+spec fn History.is_just_before<K: Key + Copy + Owned, n>(self, update: Update<K, n>) -> Bool {
+  update.nonce == @nonce and update.generation == @rebuilt_at.size and update.number == @count + 1
+}
+
+spec fn Backup.counts_as_repeat(self, update: Update<K, n>) -> Bool {
+  history = @indexes.get(update.controller)?.history else return false
+  history.has_reached(update)
+    and (update.number != history.count or update.digest == history.digest)
+}
+
+// The update has the latest number and isn't that update, or is next and follows other changes.
+spec fn Backup.conflicts_with(self, update: Update<K, n>) -> Bool {
+  history = @indexes.get(update.controller)?.history else return false
+  if history.is_just_before(update) { return update.follows != history.digest }
+  history.has_reached(update) and update.number == history.count and update.digest != history.digest
+}
+
 spec fn Backup.is_waiting_for(self, update: Update<K, n>) -> Bool {
   index = @indexes.get(update.controller) else return false
-  update.nonce == index.history.nonce
-    and update.generation == index.history.rebuilt_at.size
-    and update.number == index.history.count + 1
+  index.history.is_just_before(update)
+    and update.follows == index.history.digest
     and match update.change {
       :append(_, _) => true
       :overwrite(changed) | :remove(changed, _) => changed.slot < index.keys.size

@@ -115,7 +115,7 @@ test "a survivor with the right count but the wrong key or value is refused" {
   cell.put(1, 5, [1, 1, 1])
   _ = twin.put(each(5, 6, 0), [2, 2, 2])
   cell.tables[1] = twin
-  expect_refusal(cell.without([2]), :damaged)
+  expect_refusal(cell.without([2]), :disagreement(1))
 }
 
 test "a lost table's late update can't take the place of its successor's" {
@@ -150,5 +150,5 @@ test "backups with the same counts but different keys for a lost table are refus
   var cell = sample_cell(), twin = copy cell.tables[2]
   _ = cell.backups[0].apply(cell.tables[2].put(5, [1, 1, 1]))
   _ = cell.backups[1].apply(twin.put(each(0, 6), [1, 1, 1]))
-  expect_refusal(cell.without([2, each(0, 2)]), :damaged)
+  expect_refusal(cell.without([2, each(0, 2)]), :disagreement(2))
 }

@@ -91,7 +91,26 @@ test "a saved table that makes the same changes again carries on" {
 
 test "a saved table that's up to date carries on" {
   var cell = restarted_after([]), at_first = Cell.new(3)
+  for backup in cell.backups { expect backup.history(0) == cell.tables[0].history }
   cell.put(0, a, [7; 3])
   expect_repeat(edit cell, put_a(edit at_first, 1))
   expect_recovers_a(cell.without([1, 2]), 7)
+}
+
+test "changes that differ only in a new key are told apart, even once it's been removed" {
+  var (cell, saved) = cell_and_saved_table()
+  cell.put(0, 20, [9; 3])
+  cell.remove(0, 20)
+  _ = saved.put(21, [9; 3])
+  expect_diverged(edit cell, saved.remove(21) else panic("the key was just put"))
+}
+
+test "a table that was saved before a rebuild can't pass off its own update as the latest" {
+  var (cell, saved) = cell_and_saved_table()
+  latest = put_a(edit cell, 9)
+  cell.deliver(latest)
+  cell = cell.without([0])
+  cell.recover()
+  expect_diverged(edit cell, saved.put(a, [7; 3]))
+  expect_repeat(edit cell, latest)
 }

@@ -1,3 +1,4 @@
+import bytes
 import fusion { Backup, Table }
 import ./cells { Cell, Step }
 
@@ -81,4 +82,14 @@ test "freeing spare room leaves a backup as it was" {
   for key in 0..17 { cell.remove(0, key) }
   cell.backups[1].shrink_to_fit()
   expect cell.backups[1] == Backup.new(:weighted, cell.tables)
+}
+
+test "a backup doesn't grow with the number of updates" {
+  var cell = Cell.new(2)
+  cell.put(0, 1, [0, 0, 0])
+  at_first = bytes.encode(cell.backups[0]).size
+  for round in 0..1000 { cell.put(0, 1, [u8(round % 256), 0, 0]) }
+
+  // The count and the digest are written in as many bytes as they need.
+  expect bytes.encode(cell.backups[0]).size <= at_first + 16
 }
