@@ -1,22 +1,26 @@
 # Notes
 
 ## Open questions
-- **What does "acknowledged" mean?** Here an update is acknowledged once both backups have applied it. A rebuilt table has the updates that the surviving backups applied. So it has every acknowledged one, and it has an unacknowledged one only if every surviving backup had applied that too. Undoing such an update would need old values, which a backup has no room for.
-- **What if a controller is lost while only one backup has its update?** Recovery refuses, since the backups disagree, until the other backup has been given that update. A backup can't keep updates without holding more values than SPEC.md allows, so keeping them until they're acknowledged is the caller's job.
-- **Do the backups count among the "two lost tables"?** Here they do: two controllers' tables, one and a backup, or both backups.
+- **May a key be required to have bytes?** Here `put` needs a key that `bytes` can write, even in a cell that never saves or sends anything. Telling two changes apart by their keys takes a hash of the key, and Stet can only hash a value's bytes.
 
 ## What must always hold
-1. Whichever two tables I lose, I get back exactly their acknowledged keys and values.
+1. Whichever two tables I lose, I get back exactly their acknowledged keys and values. An update is acknowledged once both backups have applied it, and I keep it until then. A backup counts as one of the two losses.
 2. A backup never holds more value slots than the largest table.
-3. Delivering an update again changes nothing.
-4. Recovery refuses survivors that haven't seen the same updates, and doesn't hand me a wrong table.
+3. Delivering an update again changes nothing, and it's called a repeat however late it comes.
+4. Recovery refuses survivors that haven't seen the same updates, even with equal counts and no backup to spare, and doesn't hand me a wrong table.
 5. An update or a recovery that's refused changes nothing.
-6. An update costs a backup the same parity work, however large the tables are.
+6. An update costs a backup the same parity work, and its table the same hashing, however large the tables are. A backup doesn't grow with the number of updates.
 7. A late update from a table that I've lost can't spoil the one that took its place.
+8. Restarting from a saved table never makes recovery hand me contents that the table never had.
+9. A backup never applies an update that follows changes other than the ones it has.
+
+Rules 4, 8 and 9 rest on a hash, and README.md says how rarely it misses.
 
 ## Other rules
 - A `put` of the value that a key already has is still an update, and has to be delivered.
-- An update from a table that has since been rebuilt is a repeat if the rebuilt table includes it, and is otherwise refused as `:superseded`.
+- A rebuilt table has an unacknowledged update too, if every surviving backup had applied it. If just one of two had, recovery refuses until the other has it.
+- An update from a table that has since been rebuilt is refused as `:superseded` if it's numbered past the rebuild. Otherwise it's a repeat, or `:diverged` if it has the backup's latest number and isn't that update.
+- An update that leaves a gap is refused as `:out_of_order`, even if its table has diverged.
 - Each rebuild of a table adds 8 bytes to its history for good, in the table and in each backup.
 - Recovery with nothing lost succeeds if the survivors agree, and only puts them in order.
 - With both backups lost, there's nothing to check the tables against, so they're backed up as they are.

@@ -25,7 +25,7 @@ fn main() {
 }
 ```
 
-demo/main.stet is a longer example. A key is any type that a Map accepts, and all of a cell's values have the same number of bytes. The package does no input or output. To send an `Update`, a `Table` or a `Backup` to another machine, use `bytes.encode` and `bytes.try_decode`, over a link that has its own checksum.
+demo/main.stet is a longer example. A key is any type that a Map accepts and `bytes` can write, so a type of your own needs `is Bytes`. All of a cell's values have the same number of bytes. The package does no input or output. To send an `Update`, a `Table` or a `Backup` to another machine, use `bytes.encode` and `bytes.try_decode`, over a link that has its own checksum.
 
 | Call | What it does |
 |-|-|
@@ -33,39 +33,56 @@ demo/main.stet is a longer example. A key is any type that a Map accepts, and al
 | `put(key, value)`, `remove(key)` | Change a table, and return the update. Removing an absent key returns none. |
 | `entries` | A table's contents, as a read-only Map. |
 | `Backup.new(parity, tables)` | Makes the `:plain` or the `:weighted` backup of all the tables, which needn't be empty. |
-| `apply(update)` | Returns `:applied` or `:repeated`, or fails with `UpdateRefused`, as it does if an earlier update is missing. |
-| `slot_count()`, `history(controller)` | Say how large a backup is, and how many of a controller's updates it has. |
+| `apply(update)` | Returns `:applied` or `:repeated`, or fails with `UpdateRefused`, as it does if an earlier update is missing (`:out_of_order`) or the table has made other changes than the backup has (`:diverged`). |
+| `slot_count()`, `history(controller)` | Say how large a backup is, and which of a controller's updates it has. |
 | `shrink_to_fit()` | Frees the spare room that a backup keeps for growth. |
 | `recover(edit tables, edit backups)` | Takes the survivors and adds what's missing, or fails with `RecoveryRefused`. A lost backup counts as one of the two losses. |
 
 ### Across machines
 1. **Send each update along a chain:** from its controller to one backup, and from there to the other, which acknowledges it. Each sender keeps the update until then, and sends it again as needed. That way, if controllers are lost, the second backup can always catch up with the first.
-2. **Before a recovery,** pause changes, and deliver what the survivors have kept. `:disagreement` names a controller whose updates haven't all arrived. If only one table is lost, you can instead leave out a backup that lags, and it's rebuilt too.
+2. **Before a recovery,** pause changes, and deliver what the survivors have kept. `:disagreement` names a controller whose updates haven't all arrived, or differ among the survivors. If only one table is lost, you can instead leave out a backup that lags, and it's rebuilt too.
 3. **After a recovery,** install the rebuilt tables and *both* backups, since those now refuse late updates from the lost tables.
 
+### Starting from a saved table
+A saved table may be behind the backups, and would then give its next changes numbers that are taken. So before it makes a change:
+
+1. **Compare its `history` with `history(controller)` of both backups.** If they're all equal, and no update that it made after saving can still arrive, carry on.
+2. **Otherwise treat the table as lost:** leave it out of `recover`, and use the one that's rebuilt. That also shuts out its late updates. If the backups have different updates from it, and neither can catch up, leave out one of them too.
+
+That counts as one of the two losses. If more controllers may restart at once, have each save its table and its unacknowledged updates before it sends one, and send those again when it starts.
+
+If a table goes back and makes the very same changes again, they're repeats, and it carries on. If it makes different ones:
+- A backup refuses as `:diverged` an update that has its latest number but isn't that update, and one that's numbered next but follows other changes. Sending it again won't help, so rebuild the table as in step 2.
+- Recovery refuses survivors that have different updates from it, with a `:disagreement` that names the controller, even if their counts are equal.
+- **A different update with a still older number may be called `:repeated`,** since backups keep no log. It isn't applied, and a rebuilt table won't have it. So `:repeated` only acknowledges an update if its table was started as above.
+
+These checks compare a 64-bit hash of all of a table's changes, made with XXH64. They miss by chance about once in 2^64 (1.8 × 10^19), for each update since the changes began to differ. The hash guards against accidents, and not against someone who chooses changes to defeat it. It sees a key as `bytes` writes it, so different keys need different bytes.
+
 ## Speed
-Measured by bench/main.stet, on one core of a Xeon with AVX-512, where runs vary by up to half. An update's time covers the table and both backups, without encoding.
+Measured by bench/main.stet, on one core of a Xeon with AVX-512, where runs vary by up to half. An update's time covers the table and both backups, without encoding. The table hashes just the new value and any new key, and the backups hash nothing.
 
 | Tables | Slots | Bytes in a value | An update | Recovering two tables |
 |-:|-:|-:|-:|-:|
-| 4 | 1,000 | 16 | 35 ns | 0.1 ms |
-| 4 | 1,000 | 1,024 | 180 ns | 3 ms |
-| 255 | 1,000 | 16 | 110 ns | 1.5 ms |
-| 4 | 490,000 | 16 | 150 ns | 90 ms |
+| 4 | 1,000 | 16 | 42 ns | 0.1 ms |
+| 4 | 1,000 | 1,024 | 200 ns | 2 ms |
+| 255 | 1,000 | 16 | 230 ns | 1.5 ms |
+| 4 | 490,000 | 16 | 260 ns | 90 ms |
 
 ## What's proved
 - A backup has exactly as many value slots as its longest list of keys. That each list matches its table is tested, and checked in every recovery.
-- A repeated update is ignored, and so is never applied twice. The next update in order is accepted, unless it names a slot that its table doesn't have, and any other is refused. An update that's ignored or refused changes nothing.
+- A repeated update is ignored, and so is never applied twice. The next update in order is accepted, unless it follows a hash other than the backup's or names a slot that its table doesn't have. No other is applied. An update that's ignored or refused changes nothing.
+- An update is refused as `:diverged` just when it's next and follows another hash, or has the latest number and another hash. One from an unknown table, or that's numbered past its table's rebuild, gets another refusal.
 - Applying an update takes at most two multiply-and-adds of a value.
-- Recovery succeeds only if every surviving table and backup has the same update counts as every surviving backup. If it's refused, it changes nothing.
-- `put` and `remove` change just their own key, and number their updates one after another.
+- Recovery succeeds only if every surviving table and backup has the same update counts and hashes as every surviving backup. If it's refused, it changes nothing.
+- `put` and `remove` change just their own key, and number their updates one after another. Each update carries its table's hash from before and after.
 - No index or arithmetic in the package can panic, short of 2^56 updates to one table. `Table.new` does if the controller isn't in the cell.
 
 The proofs are checked for the key types and value sizes that this project uses: u32, Int and Text, and several sizes from 1 to 65,536 bytes.
 
 ## What's only tested
 - **That recovery succeeds, and returns the right keys and values.** Tests compare it with plain mirrors after generated changes, and on a network that loses, repeats and reorders updates. test/largest.stet loses every pair in a cell of 255.
-- That an updated backup equals one made afresh, and that a lost table's late updates are refused.
+- **That different changes get different hashes, and the same changes the same.** tests/logged.tests restarts tables at random, and compares every answer with a model that keeps whole logs.
+- That an updated backup equals one made afresh, and doesn't grow with the number of updates, and that a lost table's late updates are refused.
 - The field's arithmetic, on every pair of bytes.
 
 Each recovery also checks at run time that the tables add up to the surviving backups. With a backup to spare, that catches a damaged one. With none to spare, damaged values can go unnoticed.
