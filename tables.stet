@@ -73,6 +73,14 @@ pub fn Table.put<K: Bytes<bytes.Anywhere> + Key + Copy + Owned, n>(
   claim result.number == @history.count and @history.count == old @history.count + 1
   claim result.follows == old @history.digest and result.digest == @history.digest
 
+  // The digest takes in all of the value, and all of a new key.
+  claim @history.digest
+    == if (old @entries).position(key) is some(slot) {
+      hash_of(old @history.digest, 1, u64(slot), value)
+    } else {
+      hash_of(old @history.digest, 0, xxh.xxh64(bytes.encode(key)), value)
+    }
+
   size = @entries.size
   slot = @entries.position_or_insert(key, value)
   if slot == size {
@@ -104,6 +112,10 @@ pub fn Table.remove(edit self, key: K) -> Update<K, n>? {
     identical(self, old self)
   }
 
+  claim if (old @entries).position(key) is some(slot) {
+    @history.digest == hash_of(old @history.digest, 2, u64(slot), [])
+  }
+
   slot = try @entries.position(key)
   last = @entries.value_at(@entries.size - 1)
   change = Change<K, n>.remove(difference(slot, @entries.value_at(slot), last), last)
@@ -132,6 +144,12 @@ type ChangeKind = append | overwrite | remove
 fn chain(digest: u64, kind: ChangeKind, entry: u64, value: [u8]) -> u64 {
   with_kind = splitmix.mix(digest ^ u64(Int(kind)))
   xxh.xxh64(value, seed: splitmix.mix(with_kind ^ entry))
+}
+
+// What `chain` has to work out, with each kind of change by its number. Digests are saved, so this
+// can't change.
+spec fn hash_of(digest: u64, kind: u64, entry: u64, value: [u8]) -> u64 {
+  xxh.xxh64(value, seed: splitmix.mix(splitmix.mix(digest ^ kind) ^ entry))
 }
 
 fn difference<n>(slot: Size, before: [u8; n], after: [u8; n]) -> Difference<n> {
