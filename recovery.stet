@@ -205,6 +205,11 @@ fn isolating_factors(parities: [Parity], wanted: Controller, other: Controller?)
   second = parities[1]
   determinant = field.multiply(first.weight(wanted), second.weight(unwanted))
     ^ field.multiply(second.weight(wanted), first.weight(unwanted))
+  prove determinant == u8(wanted + 1) ^ u8(unwanted + 1) by {
+    field.identities(u8(wanted + 1))
+    field.identities(u8(unwanted + 1))
+  }
+
   scale = field.inverse(determinant)
   [field.multiply(scale, second.weight(unwanted)), field.multiply(scale, first.weight(unwanted))]
 }

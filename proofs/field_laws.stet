@@ -1,0 +1,20 @@
+// The laws that make bytes a field.
+
+part of field
+
+pub proof fn identities(a: u8) {
+  claim product(1, a) == a and product(a, 1) == a by bits
+  claim product(a, 0) == 0 and product(0, a) == 0 by bits
+}
+
+pub proof fn commutes(a: u8, b: u8) { claim product(a, b) == product(b, a) by bits }
+
+pub proof fn distributes(a: u8, b: u8, c: u8) {
+  claim product(a, b ^ c) == product(a, b) ^ product(a, c) by bits
+}
+
+pub proof fn associates(a: u8, b: u8, c: u8) {
+  claim product(a, product(b, c)) == product(product(a, b), c) by bits
+}
+
+pub proof fn inverts(a: Nonzero) { claim product(inverse(a), a) == 1 }
