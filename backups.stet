@@ -40,6 +40,9 @@ NotAWholeCell is Shown {
 
 // Makes a backup of a cell's tables as they are now.
 pub fn Backup.new(parity: Parity, tables: [Table<K, n>]) -> Backup<K, n> fails NotAWholeCell {
+  claim succeeds == is_whole_cell(tables)
+  claim if succeeds { result.parity == parity and result.is_backup_of(tables) }
+
   if tables.is_empty() { fail NotAWholeCell {} }
   for at, each in tables {
     if each.controller != at or each.controller_count != tables.size { fail NotAWholeCell {} }
@@ -50,26 +53,57 @@ pub fn Backup.new(parity: Parity, tables: [Table<K, n>]) -> Backup<K, n> fails N
 
 fn fuse<K: Key + Copy + Owned, n>(parity: Parity, tables: [Table<K, n>]) -> Backup<K, n> {
   require 1 <= tables.size <= max_controllers
+  claim result.parity == parity and result.has_indexes_of(tables)
+  claim are_sums(result.slots, parity, tables)
 
   indexes = tables.map(each => KeyIndex { history: each.history, keys: each.entries.keys() })
   largest = indexes.max_by(index => index.keys.size) else panic("a cell has a table")
   var slots = List.filled(largest.keys.size, [u8(0); n])
-  for each in tables { add_table(edit slots, parity, each) }
+  for at, each in tables {
+    invariant slots.size == largest.keys.size and are_sums(slots, parity, tables[..at])
+
+    add_table(edit slots, parity, each)
+  }
+
   Backup { parity, indexes, slots }
 }
 
 // Adds a table's values to the sums. In this field, adding them again takes them out.
 fn add_table<K: Key + Copy + Owned, n>(edit sums: [[u8; n]], parity: Parity, source: Table<K, n>) {
   require source.entries.size <= sums.size
+  claim sums.size == (old sums).size
+  claim every slot in 0..sums.size {
+    every k in 0..n {
+      sums[slot][k] == (old sums)[slot][k] ^ source.share(parity, slot, k)
+    }
+  }
 
   weight = parity.weight(source.controller)
+  proof field.identities(weight)
   for slot in 0..source.entries.size {
+    invariant every done in 0..slot {
+      every k in 0..n {
+        sums[done][k] == (old sums)[done][k] ^ source.share(parity, done, k)
+      }
+    }
+
+    invariant every left in slot..sums.size { sums[left] == (old sums)[left] }
+
     field.add_multiple(edit sums[slot], weight, source.entries.value_at(slot))
   }
 }
 
 // The number of value slots, which is the size of the largest table.
-pub fn Backup.slot_count(self) -> Size { @slots.size }
+pub fn Backup.slot_count(self) -> Size {
+  claim every tables: List<Table<K, n>> {
+    if @is_backup_of(tables) {
+      (every each in tables { each.entries.size <= result })
+        and any each in tables { each.entries.size == result }
+    }
+  }
+
+  @slots.size
+}
 
 // Says which of a controller's updates this backup has, or none if there's no such controller.
 pub fn Backup.history(self, controller: Controller) -> History? {

@@ -6,7 +6,7 @@
 
 pub module
 
-part tables, backups, updates, recovery
+part tables, backups, updates, recovery, sums
 
 must only panic explicitly
 
