@@ -6,7 +6,7 @@
 
 pub module
 
-part tables, backups, updates, recovery, sums
+part tables, backups, updates, recovery, sums, proofs/sum_laws
 
 must only panic explicitly
 

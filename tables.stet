@@ -72,6 +72,7 @@ pub fn Table.put<K: Bytes<bytes.Anywhere> + Key + Copy + Owned, n>(
 
   claim result.number == @history.count and @history.count == old @history.count + 1
   claim result.follows == old @history.digest and result.digest == @history.digest
+  claim result.describes(old self, self)
 
   // The digest takes in all of the value, and all of a new key.
   claim @history.digest
@@ -108,6 +109,7 @@ pub fn Table.remove(edit self, key: K) -> Update<K, n>? {
       and @history.count == old @history.count + 1
       and update.follows == old @history.digest
       and update.digest == @history.digest
+      and update.describes(old self, self)
   } else {
     identical(self, old self)
   }
@@ -119,7 +121,25 @@ pub fn Table.remove(edit self, key: K) -> Update<K, n>? {
   slot = try @entries.position(key)
   last = @entries.value_at(@entries.size - 1)
   change = Change<K, n>.remove(difference(slot, @entries.value_at(slot), last), last)
+  spec before = self
   @entries.swap_remove(key)
+  prove every at: Size {
+    every k in 0..n {
+      @byte_at(at, k) == before.byte_at(at, k) ^ change.delta(before.entries.size, at, k)
+    }
+  } by {
+    prove @byte_at(at, k)
+      == if at == @entries.size {
+        0
+      } else if at == slot {
+        before.byte_at(@entries.size, k)
+      } else {
+        before.byte_at(at, k)
+      }
+
+    cases at == slot, at == @entries.size
+  }
+
   @next_update(change, chain(@history.digest, :remove, u64(slot), []))
 }
 
@@ -153,6 +173,8 @@ spec fn hash_of(digest: u64, kind: u64, entry: u64, value: [u8]) -> u64 {
 }
 
 fn difference<n>(slot: Size, before: [u8; n], after: [u8; n]) -> Difference<n> {
+  claim result.slot == slot and every k in 0..n { result.bytes[k] == after[k] ^ before[k] }
+
   var bytes = after
   field.add(edit bytes, before)
   Difference { slot, bytes }

@@ -43,6 +43,23 @@ pub fn Backup.apply(edit self, update: Update<K, n>) -> Delivery fails UpdateRef
 
   claim if not (old self).is_waiting_for(update) { identical(self, old self) }
   claim (fails :diverged) == (old self).conflicts_with(update)
+  claim if (old self).is_waiting_for(update) { @has_applied(old self, update) }
+
+  // A backup of some tables takes the next update from any of them, and is then a backup of the
+  // tables with that change.
+  claim every tables: List<Table<K, n>> {
+    every changed: Table<K, n> {
+      if (old self).is_backup_of(tables)
+          and update.controller < tables.size
+          and update.describes(tables[update.controller], changed) {
+        succeeds
+          and result == :applied
+          and @is_backup_of(tables.with_item_at(update.controller, changed))
+      }
+    }
+  } by {
+    stays_a_backup(old self, self, update, tables, changed)
+  }
 
   // No update is ever forgotten, so none can be applied twice.
   claim if succeeds { @counts_as_repeat(update) and not @is_waiting_for(update) }
@@ -64,6 +81,7 @@ pub fn Backup.apply(edit self, update: Update<K, n>) -> Delivery fails UpdateRef
   index.history.count = update.number
   index.history.digest = update.digest
   weight = @parity.weight(update.controller)
+  proof field.identities(weight)
   match update.change {
     :append(key, value) => {
       slot = index.keys.size
@@ -76,7 +94,9 @@ pub fn Backup.apply(edit self, update: Update<K, n>) -> Delivery fails UpdateRef
       _ = index.keys.swap_remove(changed.slot)
       last = index.keys.size
       field.add_multiple(edit @slots[changed.slot], weight, changed.bytes)
+      spec overwritten = @slots
       field.add_multiple(edit @slots[last], weight, last_value)
+      proof removal_adds_up(old @slots, overwritten, @slots, weight, update.change, last + 1)
       if last == @slots.size - 1 and not is_in_use(@indexes, last) { @slots.truncate(last) }
     }
   }
@@ -142,8 +162,5 @@ spec fn Backup.is_waiting_for(self, update: Update<K, n>) -> Bool {
   index = @indexes.get(update.controller) else return false
   index.history.is_just_before(update)
     and update.follows == index.history.digest
-    and match update.change {
-      :append(_, _) => true
-      :overwrite(changed) | :remove(changed, _) => changed.slot < index.keys.size
-    }
+    and update.change.fits(index.keys.size)
 }

@@ -1,0 +1,141 @@
+// Facts about weighted sums.
+
+part of fusion
+
+// A backup of some tables is waiting for the next update from each, and once it has applied that,
+// it's a backup of the tables as they are now.
+proof fn stays_a_backup<K: Key + Copy + Owned, n>(
+  before: Backup<K, n>,
+  after: Backup<K, n>,
+  update: Update<K, n>,
+  tables: [Table<K, n>],
+  changed: Table<K, n>,
+) {
+  require before.is_backup_of(tables), update.controller < tables.size
+  require update.describes(tables[update.controller], changed)
+  claim before.is_waiting_for(update)
+  claim if after.has_applied(before, update) {
+    after.is_backup_of(tables.with_item_at(update.controller, changed))
+  }
+
+  at = update.controller
+  now = tables.with_item_at(at, changed)
+  if after.has_applied(before, update) {
+    prove is_whole_cell(now)
+    prove after.has_indexes_of(now)
+    prove every slot in 0..after.slots.size {
+      every k in 0..n {
+        after.slots[slot][k] == weighted_sum(after.parity, now, slot, k)
+      }
+    } by {
+      parity = before.parity
+      delta = update.change.delta(tables[at].entries.size, slot, k)
+      unused_slot_sums_to_zero(parity, tables, slot, k)
+      prove every other, each in tables { each.entries.size <= before.slots.size } by {
+        prove before.indexes[other].keys.size == each.entries.size
+      }
+
+      prove before.indexes[at].keys.size == tables[at].entries.size
+      prove after.slots[slot][k]
+        == weighted_sum(parity, tables, slot, k) ^ field.product(parity.weight(at), delta)
+      prove changed.byte_at(slot, k) == tables[at].byte_at(slot, k) ^ delta
+      field.distributes(parity.weight(at), tables[at].byte_at(slot, k), delta)
+      prove changed.share(parity, slot, k)
+        == tables[at].share(parity, slot, k) ^ field.product(parity.weight(at), delta)
+      sum_with_item_at(parity, tables, at, changed, slot, k)
+      field.adds(
+        weighted_sum(parity, tables, slot, k),
+        tables[at].share(parity, slot, k),
+        field.product(parity.weight(at), delta),
+      )
+    }
+  }
+}
+
+proof fn sum_with_item_at<K: Key + Copy + Owned, n>(
+  parity: Parity,
+  tables: [Table<K, n>],
+  at: Int,
+  changed: Table<K, n>,
+  slot: Int,
+  k: Int,
+) {
+  require 0 <= at < tables.size
+  decreases tables.size
+  claim weighted_sum(parity, tables.with_item_at(at, changed), slot, k)
+    == weighted_sum(parity, tables, slot, k)
+      ^ tables[at].share(parity, slot, k)
+      ^ changed.share(parity, slot, k)
+
+  last = tables.size - 1
+  if at < last {
+    sum_with_item_at(parity, tables[..last], at, changed, slot, k)
+    prove identical(
+      tables.with_item_at(at, changed)[..last],
+      tables[..last].with_item_at(at, changed),
+    )
+  } else {
+    prove identical(tables.with_item_at(at, changed)[..last], tables[..last])
+  }
+}
+
+proof fn unused_slot_sums_to_zero<K: Key + Copy + Owned, n>(
+  parity: Parity,
+  tables: [Table<K, n>],
+  slot: Int,
+  k: Int,
+) {
+  decreases tables.size
+  claim if every each in tables { each.entries.size <= slot } {
+    weighted_sum(parity, tables, slot, k) == 0
+  }
+
+  if tables.size > 0 {
+    unused_slot_sums_to_zero(parity, tables[..tables.size - 1], slot, k)
+    field.identities(parity.weight(tables[tables.size - 1].controller))
+  }
+}
+
+// A removal's two multiply-and-adds come to its whole delta, even if they're in the same slot.
+proof fn removal_adds_up<K: Key + Copy + Owned, n>(
+  before: [[u8; n]],
+  between: [[u8; n]],
+  after: [[u8; n]],
+  weight: u8,
+  change: Change<K, n>,
+  size: Int,
+) {
+  require change is :remove(changed, last_value)
+    and adds_to_slot(before, between, changed.slot, weight, changed.bytes)
+    and adds_to_slot(between, after, size - 1, weight, last_value)
+  claim every slot in 0..after.size {
+    every k in 0..n {
+      after[slot][k] == before[slot][k] ^ field.product(weight, change.delta(size, slot, k))
+    }
+  } by {
+    if change is :remove(changed, last_value) {
+      first: u8 = if slot == changed.slot { changed.bytes[k] } else { 0 }
+      second: u8 = if slot == size - 1 { last_value[k] } else { 0 }
+      field.identities(weight)
+      prove between[slot][k] == before[slot][k] ^ field.product(weight, first)
+      prove after[slot][k] == between[slot][k] ^ field.product(weight, second)
+      prove change.delta(size, slot, k) == first ^ second
+      field.distributes(weight, first, second)
+    }
+  }
+}
+
+spec fn adds_to_slot<n>(
+  before: [[u8; n]],
+  after: [[u8; n]],
+  slot: Int,
+  weight: u8,
+  value: [u8; n],
+) -> Bool {
+  after.size == before.size
+    and 0 <= slot < after.size
+    and (every other in 0..after.size { other == slot or after[other] == before[other] })
+    and every k in 0..n {
+      after[slot][k] == before[slot][k] ^ field.product(weight, value[k])
+    }
+}
