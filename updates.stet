@@ -61,6 +61,9 @@ pub fn Backup.apply(edit self, update: Update<K, n>) -> Delivery fails UpdateRef
     stays_a_backup(old self, self, update, tables, changed)
   }
 
+  // However large the tables are, it adds a multiple of a value to a slot at most twice.
+  claim field.add_multiple.calls.size <= 2
+
   // No update is ever forgotten, so none can be applied twice.
   claim if succeeds { @counts_as_repeat(update) and not @is_waiting_for(update) }
   claim every other: Update<K, n> {
