@@ -6,7 +6,7 @@
 
 pub module
 
-part tables, backups, updates, recovery, sums, proofs/sum_laws
+part tables, backups, updates, recovery, sums, proofs/sum_laws, proofs/recovery_laws
 
 must only panic explicitly
 

@@ -38,28 +38,102 @@ pub fn recover<K: Key + Copy + Owned, n>(
 
   claim if succeeds { all_agree(old tables, old backups) }
 
+  // The cell is whole again, and so can lose any two parts again.
+  claim if succeeds { are_backups_of(backups, tables) }
+  claim if succeeds {
+    every each in tables { each.is_kept_or_rebuilt(old tables, old backups) }
+  }
+
   lost = lost_controllers(tables, backups)
   check_histories(tables, backups)
-  tables.append(rebuild_tables(lost, tables, backups))
-  tables.sort_by(each => each.controller)
-  for edit backup in backups {
-    for controller in lost { backup.note_rebuild(controller) }
+  rebuilt = rebuild_tables(lost, tables, backups)
+  spec found = tables + rebuilt
+  proof make_up_the_cell(tables, rebuilt, lost, backups)
+  tables.append(rebuilt)
+  sort_tables(edit tables)
+  for at, edit backup in backups {
+    invariant every done in 0..at {
+      backups[done].parity == (old backups)[done].parity and backups[done].is_backup_of(tables)
+    }
+
+    invariant every left in at..backups.size { identical(backups[left], (old backups)[left]) }
+
+    backup.note_rebuilds(lost)
+    proof is_backup_again((old backups)[at], backup, lost, found, tables)
   }
 
-  for parity in Parity.all {
-    if not backups.any(backup => backup.parity == parity) { backups.push(fuse(parity, tables)) }
-  }
-
-  backups.sort_by(backup => Int(backup.parity))
+  complete_backups(edit backups, tables)
 }
 
-fn History.after_rebuild(self) -> History { History { ..self, rebuilt_at: @rebuilt_at + [@count] } }
+// The plain backup and then the weighted one, both of these tables.
+pub spec fn are_backups_of<K: Key + Copy + Owned, n>(
+  backups: [Backup<K, n>],
+  tables: [Table<K, n>],
+) -> Bool {
+  backups.size == 2
+    and backups[0].parity == :plain
+    and backups[1].parity == :weighted
+    and every backup in backups { backup.is_backup_of(tables) }
+}
 
-fn Backup.note_rebuild(edit self, controller: Controller) {
-  require controller < @indexes.size
-  claim @indexes.size == old @indexes.size
+// A table that survived is as it was. A lost one has the backups' history, with one more rebuild.
+spec fn Table.is_kept_or_rebuilt(self, survivors: [Table<K, n>], backups: [Backup<K, n>]) -> Bool {
+  if any each in survivors { each.controller == @controller } {
+    return any each in survivors { identical(each, self) }
+  }
 
-  @indexes[controller].history = @indexes[controller].history.after_rebuild()
+  every backup in backups {
+    @controller < backup.indexes.size
+      and @history.is_rebuild_of(backup.indexes[@controller].history)
+  }
+}
+
+spec fn History.is_rebuild_of(self, before: History) -> Bool {
+  @nonce == before.nonce
+    and @count == before.count
+    and @digest == before.digest
+    and @rebuilt_at == before.rebuilt_at + [before.count]
+}
+
+fn sort_tables<K: Key + Copy + Owned, n>(edit tables: [Table<K, n>]) {
+  proved require are_one_each(tables)
+  claim are_in_order(tables, old tables)
+
+  tables.sort_by(each => each.controller)
+  proof sorted_tables_are_in_order(tables, old tables)
+}
+
+// Adds the backups that are missing, and puts the plain one first.
+fn complete_backups<K: Key + Copy + Owned, n>(
+  edit backups: List<Backup<K, n>>,
+  tables: [Table<K, n>],
+) {
+  require 1 <= tables.size <= max_controllers
+  proved require is_whole_cell(tables), have_different_parities(backups)
+  proved require every backup in backups { backup.is_backup_of(tables) }
+  claim are_backups_of(backups, tables)
+
+  if not backups.any(backup => backup.parity == :plain) { backups.push(fuse(:plain, tables)) }
+  if not backups.any(backup => backup.parity == :weighted) { backups.push(fuse(:weighted, tables)) }
+  if backups[0].parity != :plain { backups.swap(0, 1) }
+}
+
+fn History.after_rebuild(self) -> History {
+  claim result.is_rebuild_of(self)
+
+  History { ..self, rebuilt_at: @rebuilt_at + [@count] }
+}
+
+fn Backup.note_rebuilds(edit self, lost: [Controller]) {
+  proved require lost.all_distinct(controller => controller),
+    every controller in lost { controller < @indexes.size }
+  claim @has_noted(old self, lost)
+
+  for at, controller in lost {
+    invariant @has_noted(old self, lost[..at])
+
+    @indexes[controller].history = @indexes[controller].history.after_rebuild()
+  }
 }
 
 // Lists the controllers that have no table. There has to be a backup left for each of them.
@@ -69,6 +143,8 @@ fn lost_controllers<K: Key + Copy + Owned, n>(
 ) -> List<Controller> fails RecoveryRefused {
   claim if succeeds { is_solvable(result, tables, backups) }
   claim if succeeds { 1 <= result.size + tables.size <= max_controllers }
+  claim if succeeds { are_one_cell(tables, backups, result.size + tables.size) }
+  claim if succeeds { are_missing(result, tables) }
 
   size =
     backups.first()?.indexes.size else tables.first()?.controller_count else fail :too_many_lost
@@ -78,6 +154,10 @@ fn lost_controllers<K: Key + Copy + Owned, n>(
   var has_survived = List.filled(size, false)
   for at, each in tables {
     invariant has_survived.count(flag => flag) == at
+    invariant are_one_cell(tables[..at], backups, size)
+    invariant every controller in 0..size {
+      has_survived[controller] == any done in 0..at { tables[done].controller == controller }
+    }
 
     if each.controller_count != size or has_survived[each.controller] { fail :not_one_cell }
     has_survived[each.controller] = true
@@ -87,6 +167,7 @@ fn lost_controllers<K: Key + Copy + Owned, n>(
   for controller in 0..size {
     invariant lost.size + has_survived[..controller].count(flag => flag) == controller
     invariant every at, each in lost { each < controller and (at == 0 or lost[at - 1] < each) }
+    invariant lost.all_distinct(each => each) and every each in lost { not has_survived[each] }
 
     if not has_survived[controller] { lost.push(controller) }
   }
@@ -144,14 +225,25 @@ fn rebuild_tables<K: Key + Copy + Owned, n>(
   backups: [Backup<K, n>],
 ) -> List<Table<K, n>> fails RecoveryRefused {
   proved require is_solvable(lost, tables, backups)
-  claim if succeeds { result.size == lost.size }
+  claim if succeeds { are_rebuilt(result, lost, backups) }
+  claim if succeeds {
+    every backup in backups { backup.adds_up_to(tables + result) }
+  }
 
   // Each backup's slots, less the tables that are known so far.
   var remainders = backups.map(backup => backup.slots)
-  for each in tables { take_out(edit remainders, backups, each) }
+  for at, each in tables {
+    invariant are_remainders(remainders, backups, tables[..at])
+
+    take_out(edit remainders, backups, each, proof_only(tables[..at]))
+    prove identical(tables[..at] + [each], tables[..at + 1])
+  }
 
   var rebuilt = List<Table<K, n>>()
   for at, controller in lost {
+    invariant are_rebuilt(rebuilt, lost[..at], backups)
+    invariant are_remainders(remainders, backups, tables + rebuilt)
+
     index = backups[0].indexes[controller]
     factors = isolating_factors(backups.map(backup => backup.parity), controller, lost.get(at + 1))
 
@@ -160,12 +252,14 @@ fn rebuild_tables<K: Key + Copy + Owned, n>(
     entries = solve_entries(index.keys, remainders, factors)
     controller_count = backups[0].indexes.size
     solved = Table { controller, controller_count, history: index.history.after_rebuild(), entries }
-    take_out(edit remainders, backups, solved)
+    take_out(edit remainders, backups, solved, proof_only(tables + rebuilt))
+    prove identical(tables + rebuilt + [solved], tables + (rebuilt + [solved]))
     rebuilt.push(solved)
   }
 
   // Every table has now been taken out, so anything that's left is damage.
   if remainders.any(sums => sums.any(sum => sum != [0; n])) { fail :damaged }
+  proof nothing_remains(remainders, backups, tables + rebuilt)
   rebuilt
 }
 
@@ -173,14 +267,25 @@ fn take_out<K: Key + Copy + Owned, n>(
   edit remainders: [List<[u8; n]>],
   backups: [Backup<K, n>],
   known: Table<K, n>,
+  taken: ProofOnly<List<Table<K, n>>>,
 ) fails RecoveryRefused {
-  proved require have_same_sizes(remainders, backups)
+  proved require are_remainders(remainders, backups, taken)
   proved require every backup in backups { known.controller < backup.indexes.size }
-  claim have_same_sizes(remainders, backups)
+  claim succeeds == every backup in backups { backup.has_keys_of(known) }
+  claim if succeeds { are_remainders(remainders, backups, taken + [known]) }
 
   for at, backup in backups {
+    invariant have_same_sizes(remainders, backups)
+    invariant every done in 0..at {
+      backups[done].leaves(remainders[done], taken + [known]) and backups[done].has_keys_of(known)
+    }
+
+    invariant every left in at..backups.size { backups[left].leaves(remainders[left], taken) }
+
     if backup.indexes[known.controller].keys != known.entries.keys() { fail :damaged }
+    spec before = remainders[at]
     add_table(edit remainders[at], backup.parity, known)
+    proof one_more_is_out(backup, before, remainders[at], taken, known)
   }
 }
 

@@ -50,6 +50,11 @@ spec fn Table.share(self, parity: Parity, slot: Int, k: Int) -> u8 {
   field.product(parity.weight(@controller), @byte_at(slot, k))
 }
 
+// They're one controller's, and have the same keys and values in the same slots.
+pub spec fn Table.holds_same_as(self, other: Table<K, n>) -> Bool {
+  @controller == other.controller and identical(@entries.entry_list(), other.entries.entry_list())
+}
+
 // A slot that a table doesn't use counts as zeros.
 spec fn Table.byte_at(self, slot: Int, k: Int) -> u8 {
   if 0 <= slot < @entries.size and 0 <= k < n { @entries.entry_list()[slot].value[k] } else { 0 }

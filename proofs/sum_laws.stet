@@ -139,3 +139,79 @@ spec fn adds_to_slot<n>(
       after[slot][k] == before[slot][k] ^ field.product(weight, value[k])
     }
 }
+
+proof fn sum_with_one_more<K: Key + Copy + Owned, n>(
+  parity: Parity,
+  tables: [Table<K, n>],
+  more: Table<K, n>,
+  slot: Int,
+  k: Int,
+) {
+  claim weighted_sum(parity, tables + [more], slot, k)
+    == weighted_sum(parity, tables, slot, k) ^ more.share(parity, slot, k)
+
+  prove identical((tables + [more])[..tables.size], tables)
+}
+
+proof fn sum_without<K: Key + Copy + Owned, n>(
+  parity: Parity,
+  tables: [Table<K, n>],
+  at: Int,
+  slot: Int,
+  k: Int,
+) {
+  require 0 <= at < tables.size
+  decreases tables.size
+  claim weighted_sum(parity, tables, slot, k)
+    == weighted_sum(parity, tables.without(at), slot, k) ^ tables[at].share(parity, slot, k)
+
+  last = tables.size - 1
+  if at < last {
+    rest = tables[..last].without(at)
+    sum_without(parity, tables[..last], at, slot, k)
+    prove identical(tables.without(at), rest + [tables[last]])
+    sum_with_one_more(parity, rest, tables[last], slot, k)
+    field.adds(
+      weighted_sum(parity, rest, slot, k),
+      tables[at].share(parity, slot, k),
+      tables[last].share(parity, slot, k),
+    )
+  } else {
+    prove identical(tables.without(at), tables[..last])
+  }
+}
+
+// A sum depends on what each controller's table holds, and not on the order of the tables.
+proof fn order_is_ignored<K: Key + Copy + Owned, n>(
+  parity: Parity,
+  tables: [Table<K, n>],
+  others: [Table<K, n>],
+  slot: Int,
+  k: Int,
+) {
+  require tables.size == others.size, have_different_controllers(tables)
+  require every each in tables {
+    any other in others { each.holds_same_as(other) }
+  }
+
+  decreases tables.size
+  claim weighted_sum(parity, tables, slot, k) == weighted_sum(parity, others, slot, k)
+
+  if tables.size > 0 {
+    last = tables.size - 1
+    prove others.any(other => tables[last].holds_same_as(other))
+    if others.find_where(other => tables[last].holds_same_as(other)) is some(at) {
+      rest = others.without(at)
+      prove every done in 0..last {
+        every i, other in others {
+          if tables[done].holds_same_as(other) {
+            i != at and tables[done].holds_same_as(rest[if i < at { i } else { i - 1 }])
+          }
+        }
+      }
+
+      order_is_ignored(parity, tables[..last], rest, slot, k)
+      sum_without(parity, others, at, slot, k)
+    }
+  }
+}

@@ -1,0 +1,237 @@
+// Why recovery works: what holds between its stages, and the lemmas that join them.
+
+part of fusion
+
+// They're different parts of a cell of this size.
+spec fn are_one_cell<K: Key + Copy + Owned, n>(
+  tables: [Table<K, n>],
+  backups: [Backup<K, n>],
+  size: Int,
+) -> Bool {
+  have_different_controllers(tables)
+    and have_different_parities(backups)
+    and (every each in tables { each.controller_count == size })
+    and every backup in backups { backup.indexes.size == size }
+}
+
+spec fn have_different_controllers<K: Key + Copy + Owned, n>(tables: [Table<K, n>]) -> Bool {
+  tables.all_distinct(each => each.controller)
+}
+
+spec fn have_different_parities<K: Key + Copy + Owned, n>(backups: [Backup<K, n>]) -> Bool {
+  backups.size <= 1 or (backups.size == 2 and backups[0].parity != backups[1].parity)
+}
+
+// `lost` has the cell's other controllers.
+spec fn are_missing<K: Key + Copy + Owned, n>(lost: [Controller], tables: [Table<K, n>]) -> Bool {
+  lost.all_distinct(controller => controller) and every controller in lost {
+    controller < lost.size + tables.size and every each in tables { each.controller != controller }
+  }
+}
+
+// There's one table from each controller, in any order.
+spec fn are_one_each<K: Key + Copy + Owned, n>(tables: [Table<K, n>]) -> Bool {
+  tables.size >= 1
+    and have_different_controllers(tables)
+    and every each in tables { each.controller_count == tables.size }
+}
+
+// `cell` has the same tables as `found`, each in its controller's place.
+spec fn are_in_order<K: Key + Copy + Owned, n>(cell: [Table<K, n>], found: [Table<K, n>]) -> Bool {
+  is_whole_cell(cell)
+    and cell.size == found.size
+    and (every each in found {
+      each.controller < cell.size and identical(cell[each.controller], each)
+    })
+    and every each in cell {
+      any other in found { identical(each, other) }
+    }
+}
+
+spec fn Backup.has_keys_of(self, known: Table<K, n>) -> Bool {
+  known.controller < @indexes.size
+    and identical(@indexes[known.controller].keys, known.entries.keys())
+}
+
+// These sums are what's left of the backup's once the known tables have been taken out.
+spec fn Backup.leaves(self, sums: [[u8; n]], known: [Table<K, n>]) -> Bool {
+  opaque
+
+  sums.size == @slots.size
+    and (every each in known { @has_keys_of(each) })
+    and every slot in 0..sums.size {
+      every k in 0..n {
+        sums[slot][k] == @slots[slot][k] ^ weighted_sum(@parity, known, slot, k)
+      }
+    }
+}
+
+spec fn are_remainders<K: Key + Copy + Owned, n>(
+  remainders: [List<[u8; n]>],
+  backups: [Backup<K, n>],
+  known: [Table<K, n>],
+) -> Bool {
+  have_same_sizes(remainders, backups)
+    and every at, backup in backups { backup.leaves(remainders[at], known) }
+}
+
+// It has these tables' keys and sums, whatever their order and histories.
+spec fn Backup.adds_up_to(self, tables: [Table<K, n>]) -> Bool {
+  (every each in tables { @has_keys_of(each) }) and are_sums(@slots, @parity, tables)
+}
+
+// There's a table for each lost controller, with the first backup's history and one more rebuild.
+spec fn are_rebuilt<K: Key + Copy + Owned, n>(
+  rebuilt: [Table<K, n>],
+  lost: [Controller],
+  backups: [Backup<K, n>],
+) -> Bool {
+  rebuilt.size == lost.size and every at, each in rebuilt {
+    backups.size > 0
+      and each.controller == lost[at]
+      and each.controller_count == backups[0].indexes.size
+      and each.history.is_rebuild_of(backups[0].indexes[each.controller].history)
+  }
+}
+
+// It's `before`, with a rebuild added to each lost controller's history.
+spec fn Backup.has_noted(self, before: Backup<K, n>, lost: [Controller]) -> Bool {
+  @parity == before.parity
+    and identical(@slots, before.slots)
+    and @indexes.size == before.indexes.size
+    and every at, index in @indexes {
+      identical(index.keys, before.indexes[at].keys)
+        and if lost.any(controller => controller == at) {
+          index.history.is_rebuild_of(before.indexes[at].history)
+        } else {
+          index.history == before.indexes[at].history
+        }
+    }
+}
+
+// Its history of each of these tables is that table's, apart from a lost one's latest rebuild.
+spec fn Backup.agrees_with(self, found: [Table<K, n>], lost: [Controller]) -> Bool {
+  @indexes.size == found.size and every each in found {
+    each.controller < @indexes.size
+      and if lost.any(controller => controller == each.controller) {
+        each.history.is_rebuild_of(@indexes[each.controller].history)
+      } else {
+        each.history == @indexes[each.controller].history
+      }
+  }
+}
+
+proof fn one_more_is_out<K: Key + Copy + Owned, n>(
+  backup: Backup<K, n>,
+  before: [[u8; n]],
+  after: [[u8; n]],
+  taken: [Table<K, n>],
+  known: Table<K, n>,
+) {
+  require backup.leaves(before, taken), backup.has_keys_of(known), after.size == before.size
+  require every slot in 0..after.size {
+    every k in 0..n {
+      after[slot][k] == before[slot][k] ^ known.share(backup.parity, slot, k)
+    }
+  }
+
+  claim backup.leaves(after, taken + [known])
+
+  unfold backup.leaves(before, taken)
+  unfold backup.leaves(after, taken + [known])
+  prove every slot in 0..after.size {
+    every k in 0..n {
+      after[slot][k]
+        == backup.slots[slot][k] ^ weighted_sum(backup.parity, taken + [known], slot, k)
+    }
+  } by {
+    sum_with_one_more(backup.parity, taken, known, slot, k)
+    field.adds(
+      backup.slots[slot][k],
+      weighted_sum(backup.parity, taken, slot, k),
+      known.share(backup.parity, slot, k),
+    )
+  }
+}
+
+proof fn nothing_remains<K: Key + Copy + Owned, n>(
+  remainders: [List<[u8; n]>],
+  backups: [Backup<K, n>],
+  known: [Table<K, n>],
+) {
+  require are_remainders(remainders, backups, known), are_zeros(remainders)
+  claim every at, backup in backups { backup.adds_up_to(known) } by {
+    unfold backup.leaves(remainders[at], known)
+    prove every slot in 0..backup.slots.size {
+      every k in 0..n {
+        backup.slots[slot][k] == weighted_sum(backup.parity, known, slot, k)
+      }
+    } by {
+      prove remainders[at][slot][k] == 0
+      field.adds(backup.slots[slot][k], weighted_sum(backup.parity, known, slot, k), 0)
+    }
+  }
+}
+
+spec fn are_zeros<n>(remainders: [List<[u8; n]>]) -> Bool {
+  every sums in remainders {
+    every sum in sums { sum == [0; n] }
+  }
+}
+
+proof fn make_up_the_cell<K: Key + Copy + Owned, n>(
+  tables: [Table<K, n>],
+  rebuilt: [Table<K, n>],
+  lost: [Controller],
+  backups: [Backup<K, n>],
+) {
+  require are_one_cell(tables, backups, lost.size + tables.size), lost.size + tables.size >= 1
+  require are_missing(lost, tables), all_agree(tables, backups), are_rebuilt(rebuilt, lost, backups)
+  claim are_one_each(tables + rebuilt)
+  claim every backup in backups { backup.agrees_with(tables + rebuilt, lost) }
+  claim every each in tables + rebuilt { each.is_kept_or_rebuilt(tables, backups) }
+}
+
+proof fn sorted_tables_are_in_order<K: Key + Copy + Owned, n>(
+  sorted: [Table<K, n>],
+  found: [Table<K, n>],
+) {
+  require are_one_each(found), is_permutation(sorted, found)
+  require every at in 1..sorted.size { sorted[at - 1].controller <= sorted[at].controller }
+  claim are_in_order(sorted, found)
+
+  permutation_size(sorted, found)
+  permutation_has_same_items(sorted, found)
+  permutation_distinct(sorted, found, each => each.controller)
+  prove every each in sorted { each.controller_count == sorted.size }
+  prove every at in 1..sorted.size { sorted[at - 1].controller < sorted[at].controller }
+  prove every at in 0..sorted.size { sorted[at].controller >= at }
+  prove every back in 0..sorted.size {
+    sorted[sorted.size - 1 - back].controller <= sorted.size - 1 - back
+  }
+
+  prove every at in 0..sorted.size { sorted[at].controller == at } by {
+    prove sorted[sorted.size - 1 - (sorted.size - 1 - at)].controller <= at
+  }
+}
+
+proof fn is_backup_again<K: Key + Copy + Owned, n>(
+  before: Backup<K, n>,
+  after: Backup<K, n>,
+  lost: [Controller],
+  found: [Table<K, n>],
+  cell: [Table<K, n>],
+) {
+  require before.adds_up_to(found), before.agrees_with(found, lost), after.has_noted(before, lost)
+  require have_different_controllers(found), are_in_order(cell, found)
+  claim after.is_backup_of(cell)
+
+  prove after.has_indexes_of(cell)
+  prove every slot in 0..after.slots.size {
+    every k in 0..n {
+      after.slots[slot][k] == weighted_sum(after.parity, cell, slot, k)
+    }
+  } by {
+    order_is_ignored(after.parity, found, cell, slot, k)
+  }
+}
