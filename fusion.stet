@@ -6,7 +6,7 @@
 
 pub module
 
-part tables, backups, updates, recovery, sums, proofs/sum_laws, proofs/recovery_laws
+part tables, backups, updates, recovery, sums, proofs/sum_laws, proofs/recovery_laws, proofs/solving
 
 must only panic explicitly
 

@@ -32,6 +32,15 @@ pub fn recover<K: Key + Copy + Owned, n>(
   edit tables: List<Table<K, n>>,
   edit backups: List<Backup<K, n>>,
 ) fails RecoveryRefused {
+  // Whichever two parts of a cell are lost, each table comes back with exactly its keys and values.
+  claim every cell: List<Table<K, n>> {
+    if are_survivors_of(old tables, old backups, cell) {
+      succeeds
+        and tables.size == cell.size
+        and every at, each in tables { each.holds_same_as(cell[at]) }
+    }
+  }
+
   claim if fails {
     identical(tables, old tables) and identical(backups, old backups)
   }
@@ -44,6 +53,14 @@ pub fn recover<K: Key + Copy + Owned, n>(
     every each in tables { each.is_kept_or_rebuilt(old tables, old backups) }
   }
 
+  prove every cell: List<Table<K, n>> {
+    if are_survivors_of(tables, backups, cell) {
+      are_enough(tables, backups, cell.size) and all_agree(tables, backups)
+    }
+  } by {
+    survivors_pass_the_checks(tables, backups, cell)
+  }
+
   lost = lost_controllers(tables, backups)
   check_histories(tables, backups)
   rebuilt = rebuild_tables(lost, tables, backups)
@@ -51,6 +68,14 @@ pub fn recover<K: Key + Copy + Owned, n>(
   proof make_up_the_cell(tables, rebuilt, lost, backups)
   tables.append(rebuilt)
   sort_tables(edit tables)
+  prove every cell: List<Table<K, n>> {
+    if are_survivors_of(old tables, backups, cell) {
+      tables.size == cell.size and every at, each in tables { each.holds_same_as(cell[at]) }
+    }
+  } by {
+    prove are_from(found, cell)
+  }
+
   for at, edit backup in backups {
     invariant every done in 0..at {
       backups[done].parity == (old backups)[done].parity and backups[done].is_backup_of(tables)
@@ -63,6 +88,24 @@ pub fn recover<K: Key + Copy + Owned, n>(
   }
 
   complete_backups(edit backups, tables)
+}
+
+// They're some of the cell's tables and backups, in any order, and at most two parts are missing.
+pub spec fn are_survivors_of<K: Key + Copy + Owned, n>(
+  tables: [Table<K, n>],
+  backups: [Backup<K, n>],
+  cell: [Table<K, n>],
+) -> Bool {
+  opaque
+
+  is_whole_cell(cell)
+    and (every each in tables {
+      each.controller < cell.size and identical(each, cell[each.controller])
+    })
+    and (every backup in backups { backup.is_backup_of(cell) })
+    and have_different_controllers(tables)
+    and have_different_parities(backups)
+    and tables.size + backups.size >= cell.size
 }
 
 // The plain backup and then the weighted one, both of these tables.
@@ -145,6 +188,9 @@ fn lost_controllers<K: Key + Copy + Owned, n>(
   claim if succeeds { 1 <= result.size + tables.size <= max_controllers }
   claim if succeeds { are_one_cell(tables, backups, result.size + tables.size) }
   claim if succeeds { are_missing(result, tables) }
+  claim every size: Int {
+    if are_enough(tables, backups, size) { succeeds }
+  }
 
   size =
     backups.first()?.indexes.size else tables.first()?.controller_count else fail :too_many_lost
@@ -225,6 +271,11 @@ fn rebuild_tables<K: Key + Copy + Owned, n>(
   backups: [Backup<K, n>],
 ) -> List<Table<K, n>> fails RecoveryRefused {
   proved require is_solvable(lost, tables, backups)
+  proved require are_one_cell(tables, backups, lost.size + tables.size), are_missing(lost, tables)
+  claim every cell: List<Table<K, n>> {
+    if are_survivors_of(tables, backups, cell) { succeeds and are_from(tables + result, cell) }
+  }
+
   claim if succeeds { are_rebuilt(result, lost, backups) }
   claim if succeeds {
     every backup in backups { backup.adds_up_to(tables + result) }
@@ -232,6 +283,16 @@ fn rebuild_tables<K: Key + Copy + Owned, n>(
 
   // Each backup's slots, less the tables that are known so far.
   var remainders = backups.map(backup => backup.slots)
+  prove every cell: List<Table<K, n>> {
+    if are_survivors_of(tables, backups, cell) {
+      is_solution(cell, tables, lost, backups) and every backup in backups {
+        every each in tables { backup.has_keys_of(each) }
+      }
+    }
+  } by {
+    cell_is_a_solution(cell, tables, lost, backups)
+  }
+
   for at, each in tables {
     invariant are_remainders(remainders, backups, tables[..at])
 
@@ -243,18 +304,49 @@ fn rebuild_tables<K: Key + Copy + Owned, n>(
   for at, controller in lost {
     invariant are_rebuilt(rebuilt, lost[..at], backups)
     invariant are_remainders(remainders, backups, tables + rebuilt)
+    invariant every cell: List<Table<K, n>> {
+      if are_survivors_of(tables, backups, cell) {
+        is_solution(cell, tables + rebuilt, lost[at..], backups)
+      }
+    }
 
     index = backups[0].indexes[controller]
     factors = isolating_factors(backups.map(backup => backup.parity), controller, lost.get(at + 1))
+
+    prove every cell: List<Table<K, n>> {
+      if are_survivors_of(tables, backups, cell) {
+        every sums in remainders { index.keys.size <= sums.size }
+      }
+    } by {
+      keys_fit(cell, tables + rebuilt, lost[at..], backups, remainders)
+    }
 
     // The keys come from the first backup, and the second may be too short for them.
     if remainders.any(sums => sums.size < index.keys.size) { fail :damaged }
     entries = solve_entries(index.keys, remainders, factors)
     controller_count = backups[0].indexes.size
     solved = Table { controller, controller_count, history: index.history.after_rebuild(), entries }
+    prove every cell: List<Table<K, n>> {
+      if are_survivors_of(tables, backups, cell) {
+        is_solution(cell, tables + rebuilt + [solved], lost[at + 1..], backups)
+          and every backup in backups { backup.has_keys_of(solved) }
+      }
+    } by {
+      solves_next_table(cell, tables + rebuilt, lost[at..], backups, remainders, factors, solved)
+      prove lost[at..][1..] == lost[at + 1..]
+    }
+
     take_out(edit remainders, backups, solved, proof_only(tables + rebuilt))
     prove identical(tables + rebuilt + [solved], tables + (rebuilt + [solved]))
     rebuilt.push(solved)
+  }
+
+  prove every cell: List<Table<K, n>> {
+    if are_survivors_of(tables, backups, cell) {
+      are_zeros(remainders) and are_from(tables + rebuilt, cell)
+    }
+  } by {
+    solution_leaves_nothing(cell, tables + rebuilt, lost[lost.size..], backups, remainders)
   }
 
   // Every table has now been taken out, so anything that's left is damage.
@@ -303,8 +395,10 @@ fn isolating_factors(parities: [Parity], wanted: Controller, other: Controller?)
   require parities.size >= 1
   require other is none or (other != wanted and parities.size >= 2 and parities[0] != parities[1])
   claim result.size <= parities.size
+  claim isolates(result, parities, wanted, other)
 
   first = parities[0]
+  proof field.inverts(first.weight(wanted))
   unwanted = other else return [field.inverse(first.weight(wanted))]
 
   second = parities[1]
@@ -316,6 +410,14 @@ fn isolating_factors(parities: [Parity], wanted: Controller, other: Controller?)
   }
 
   scale = field.inverse(determinant)
+  proof field.inverts(determinant)
+  proof field.cramers_rule(
+    scale,
+    first.weight(wanted),
+    first.weight(unwanted),
+    second.weight(wanted),
+    second.weight(unwanted),
+  )
   [field.multiply(scale, second.weight(unwanted)), field.multiply(scale, first.weight(unwanted))]
 }
 
@@ -326,12 +428,21 @@ fn solve_entries<K: Key + Copy + Owned, n>(
 ) -> Map<K, [u8; n]> {
   proved require factors.size <= remainders.size,
     every sums in remainders { keys.size <= sums.size }
+  claim if keys.all_distinct(key => key) { are_solved(result, keys, remainders, factors) }
 
   var entries = Map<K, [u8; n]>()
   entries.reserve(keys.size)
   for slot, key in keys {
+    invariant if keys.all_distinct(each => each) {
+      are_solved(entries, keys[..slot], remainders, factors)
+    }
+
     var value = [u8(0); n]
-    for at, factor in factors { field.add_multiple(edit value, factor, remainders[at][slot]) }
+    for at, factor in factors {
+      invariant every k in 0..n { value[k] == combination(remainders, factors, at, slot, k) }
+
+      field.add_multiple(edit value, factor, remainders[at][slot])
+    }
 
     entries[key] = value
   }

@@ -24,3 +24,40 @@ pub proof fn associates(a: u8, b: u8, c: u8) {
 }
 
 pub proof fn inverts(a: Nonzero) { claim product(inverse(a), a) == 1 }
+
+// Given the sums a * x + b * y and c * x + d * y, the factors scale * d and scale * b keep x and
+// cancel y.
+pub proof fn cramers_rule(scale: u8, a: u8, b: u8, c: u8, d: u8) {
+  require product(scale, product(a, d) ^ product(c, b)) == 1
+  claim product(product(scale, d), a) ^ product(product(scale, b), c) == 1
+  claim product(product(scale, d), b) == product(product(scale, b), d)
+
+  distributes(scale, product(a, d), product(c, b))
+  commutes(a, d)
+  commutes(c, b)
+  commutes(b, d)
+  associates(scale, d, a)
+  associates(scale, b, c)
+  associates(scale, d, b)
+  associates(scale, b, d)
+}
+
+// Such factors, f and g, do give x.
+pub proof fn eliminates(f: u8, g: u8, a: u8, b: u8, c: u8, d: u8, x: u8, y: u8) {
+  require product(f, a) ^ product(g, c) == 1, product(f, b) == product(g, d)
+  claim product(f, product(a, x) ^ product(b, y)) ^ product(g, product(c, x) ^ product(d, y)) == x
+
+  distributes(f, product(a, x), product(b, y))
+  distributes(g, product(c, x), product(d, y))
+  associates(f, a, x)
+  associates(f, b, y)
+  associates(g, c, x)
+  associates(g, d, y)
+  distributes(x, product(f, a), product(g, c))
+  commutes(x, product(f, a))
+  commutes(x, product(g, c))
+  identities(x)
+  cancelled = product(product(f, b), y)
+  prove product(product(f, a), x) ^ product(product(g, c), x) == x
+  adds(product(product(f, a), x), cancelled, product(product(g, c), x))
+}
