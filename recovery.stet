@@ -53,6 +53,19 @@ pub fn recover<K: Key + Copy + Owned, n>(
     every each in tables { each.is_kept_or_rebuilt(old tables, old backups) }
   }
 
+  // Both backups, even a new one, remember what each surviving backup did.
+  claim every before in old backups {
+    every after in backups {
+      every update: Update<K, n> {
+        if succeeds { after.remembers(before, update, old tables) }
+      }
+    }
+  } by {
+    if succeeds {
+      recovery_remembers(before, after, update, old tables, old backups, tables)
+    }
+  }
+
   prove every cell: List<Table<K, n>> {
     if are_survivors_of(tables, backups, cell) {
       are_enough(tables, backups, cell.size) and all_agree(tables, backups)
@@ -129,6 +142,24 @@ spec fn Table.is_kept_or_rebuilt(self, survivors: [Table<K, n>], backups: [Backu
     @controller < backup.indexes.size
       and @history.is_rebuild_of(backup.indexes[@controller].history)
   }
+}
+
+// A repeat is still a repeat, and what was superseded still is. Any other update that a lost table
+// may have made is superseded now, and those of the table that took its place aren't.
+spec fn Backup.remembers(
+  self,
+  before: Backup<K, n>,
+  update: Update<K, n>,
+  survivors: [Table<K, n>],
+) -> Bool {
+  history = before.indexes.get(update.controller)?.history else return true
+  if update.generation > history.rebuilt_at.size { return not @supersedes(update) }
+  is_late = (every each in survivors { each.controller != update.controller })
+    and update.nonce == history.nonce
+    and update.generation == history.rebuilt_at.size
+    and update.number > history.count
+  @counts_as_repeat(update) == before.counts_as_repeat(update)
+    and @supersedes(update) == (before.supersedes(update) or is_late)
 }
 
 spec fn History.is_rebuild_of(self, before: History) -> Bool {

@@ -43,6 +43,7 @@ pub fn Backup.apply(edit self, update: Update<K, n>) -> Delivery fails UpdateRef
 
   claim if not (old self).is_waiting_for(update) { identical(self, old self) }
   claim (fails :diverged) == (old self).conflicts_with(update)
+  claim (fails :superseded) == (old self).supersedes(update)
   claim if (old self).is_waiting_for(update) { @has_applied(old self, update) }
 
   // A backup of some tables takes the next update from any of them, and is then a backup of the
@@ -68,6 +69,11 @@ pub fn Backup.apply(edit self, update: Update<K, n>) -> Delivery fails UpdateRef
   claim if succeeds { @counts_as_repeat(update) and not @is_waiting_for(update) }
   claim every other: Update<K, n> {
     if (old self).counts_as_repeat(other) { @counts_as_repeat(other) }
+  }
+
+  // A lost table's late update stays shut out, however many more its successor makes.
+  claim every other: Update<K, n> {
+    if (old self).supersedes(other) { @supersedes(other) }
   }
 
   if update.controller >= @indexes.size { fail :unknown_table }
@@ -159,6 +165,14 @@ spec fn Backup.conflicts_with(self, update: Update<K, n>) -> Bool {
   history = @indexes.get(update.controller)?.history else return false
   if history.is_just_before(update) { return update.follows != history.digest }
   history.has_reached(update) and update.number == history.count and update.digest != history.digest
+}
+
+// The update's table was rebuilt before the backup had it.
+spec fn Backup.supersedes(self, update: Update<K, n>) -> Bool {
+  history = @indexes.get(update.controller)?.history else return false
+  update.nonce == history.nonce
+    and update.generation < history.rebuilt_at.size
+    and not history.has_reached(update)
 }
 
 spec fn Backup.is_waiting_for(self, update: Update<K, n>) -> Bool {

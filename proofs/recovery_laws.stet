@@ -235,3 +235,29 @@ proof fn is_backup_again<K: Key + Copy + Owned, n>(
     order_is_ignored(after.parity, found, cell, slot, k)
   }
 }
+
+proof fn recovery_remembers<K: Key + Copy + Owned, n>(
+  before: Backup<K, n>,
+  after: Backup<K, n>,
+  update: Update<K, n>,
+  survivors: [Table<K, n>],
+  backups: [Backup<K, n>],
+  cell: [Table<K, n>],
+) {
+  require any backup in backups { identical(backup, before) }
+  require all_agree(survivors, backups), after.is_backup_of(cell), before.indexes.size == cell.size
+  require every each in cell { each.is_kept_or_rebuilt(survivors, backups) }
+  claim after.remembers(before, update, survivors)
+
+  if update.controller < cell.size {
+    was = before.indexes[update.controller].history
+    now = after.indexes[update.controller].history
+    prove now == cell[update.controller].history
+    prove cell[update.controller].is_kept_or_rebuilt(survivors, backups)
+    if survivors.any(each => each.controller == update.controller) {
+      prove now == was
+    } else {
+      prove now.is_rebuild_of(was)
+    }
+  }
+}
