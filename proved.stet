@@ -1,37 +1,98 @@
 // This file is only here for its proofs, and the package's users can't import it.
 import cost
 import ./fusion {
-  Backup, Controller, Delivery, NotAWholeCell, Table, Update, UpdateRefused, max_controllers,
+  Backup, Controller, ControllerCount, Delivery, NotAWholeCell, RecoveryRefused, Table, Update,
+  UpdateRefused, max_controllers,
 }
 
-// A backup that's given a table's update as it's made is still a backup of all the tables.
-pub fn put_and_deliver(
-  edit tables: List<Table<Text, 16>>,
-  edit backup: Backup<Text, 16>,
-  controller: Controller,
-  key: Text,
-  value: [u8; 16],
-) fails UpdateRefused {
-  require controller < tables.size
-  claim if (old backup).is_backup_of(old tables) { succeeds and backup.is_backup_of(tables) }
+type Value = [u8; 16]
 
-  update = tables[controller].put(key, value)
-  prove identical(tables, (old tables).with_item_at(controller, tables[controller]))
-  _ = backup.apply(update)
+// The package's main promise, in terms of its calls alone. A Cell delivers each update to both
+// backups. After any run of changes and recoveries, nothing has been refused, and each table holds
+// just what was put in it.
+pub type Cell { pub readonly tables: List<Table<Text, 16>>, backups: List<Backup<Text, 16>> }
+  claim fusion.are_backups_of(@backups, @tables)
+
+pub fn Cell.new(size: ControllerCount, nonce: u64) -> Cell fails NotAWholeCell {
+  claim succeeds and result.tables.size == size
+  claim if succeeds {
+    every each in result.tables { each.entries.is_empty() }
+  }
+
+  var tables = List<Table<Text, 16>>()
+  for at in 0..size {
+    invariant tables.size == at
+    invariant every done, each in tables {
+      each.controller == done and each.controller_count == size and each.entries.is_empty()
+    }
+
+    tables.push(Table.new(at, size, nonce))
+  }
+
+  Cell { backups: [Backup.new(:plain, tables), Backup.new(:weighted, tables)], tables }
 }
 
-pub fn remove_and_deliver(
-  edit tables: List<Table<Text, 16>>,
-  edit backup: Backup<Text, 16>,
-  controller: Controller,
-  key: Text,
-) fails UpdateRefused {
-  require controller < tables.size
-  claim if (old backup).is_backup_of(old tables) { succeeds and backup.is_backup_of(tables) }
+pub fn Cell.put(edit self, controller: Controller, key: Text, value: Value) fails UpdateRefused {
+  require controller < @tables.size
+  claim succeeds and @differs_at_most_in(old self, controller, key)
+  claim @tables[controller].entries.get(key) == value
 
-  update = tables[controller].remove(key) else return
-  prove identical(tables, (old tables).with_item_at(controller, tables[controller]))
-  _ = backup.apply(update)
+  update = @tables[controller].put(key, value)
+  prove identical(@tables, (old @tables).with_item_at(controller, @tables[controller]))
+  _ = @backups[0].apply(update)
+  _ = @backups[1].apply(update)
+}
+
+pub fn Cell.remove(edit self, controller: Controller, key: Text) fails UpdateRefused {
+  require controller < @tables.size
+  claim succeeds and @differs_at_most_in(old self, controller, key)
+  claim not @tables[controller].entries.has(key)
+
+  update = @tables[controller].remove(key) else return
+  prove identical(@tables, (old @tables).with_item_at(controller, @tables[controller]))
+  _ = @backups[0].apply(update)
+  _ = @backups[1].apply(update)
+}
+
+spec fn Cell.differs_at_most_in(self, before: Cell, controller: Controller, key: Text) -> Bool {
+  @tables.size == before.tables.size and every at, each in @tables {
+    every other: Text {
+      (at == controller and other == key)
+        or each.entries.get(other) == before.tables[at].entries.get(other)
+    }
+  }
+}
+
+// Parts are numbered with the tables first, and then the backups. `second` counts those that are
+// left, and a number past the end loses nothing.
+pub fn Cell.lose_and_recover(edit self, first: Size, second: Size) fails RecoveryRefused {
+  claim succeeds and @tables.size == old @tables.size
+  claim every at, each in @tables { each.entries == (old @tables)[at].entries }
+
+  var tables = copy @tables, backups = copy @backups
+  lose(edit tables, edit backups, first)
+  lose(edit tables, edit backups, second)
+  prove fusion.are_survivors_of(tables, backups, @tables) by {
+    unfold fusion.are_survivors_of(tables, backups, @tables)
+  }
+
+  fusion.recover(edit tables, edit backups)
+  self = Cell { tables, backups }
+}
+
+fn lose(edit tables: List<Table<Text, 16>>, edit backups: List<Backup<Text, 16>>, part: Size) {
+  if part < tables.size {
+    _ = tables.remove(part)
+  } else if part - tables.size < backups.size {
+    _ = backups.remove(part - tables.size)
+  }
+}
+
+pub fn Cell.slot_count(self, is_weighted: Bool) -> Size {
+  claim any each in @tables { each.entries.size == result }
+  claim every each in @tables { each.entries.size <= result }
+
+  @backups[if is_weighted { 1 } else { 0 }].slot_count()
 }
 
 // No limit on steps below mentions the size of a table, or how many updates it has made. Each is

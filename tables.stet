@@ -55,6 +55,8 @@ pub fn Table.new(
   nonce: u64,
 ) -> Table<K, n> {
   require controller < controller_count
+  claim result.controller == controller and result.controller_count == controller_count
+  claim result.entries.is_empty() and result.history == History { nonce, digest: 0 }
 
   Table { controller, controller_count, history: History { nonce, digest: 0 }, entries: Map() }
 }
