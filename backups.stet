@@ -8,6 +8,9 @@ pub type Parity = plain | weighted
 // The weighted backup gives each controller a different weight, which is what lets recovery tell
 // two lost values apart.
 fn Parity.weight(self, controller: Controller) -> field.Nonzero {
+  // Saved sums were made with these weights, so they can't change.
+  claim result == if self == :plain { 1 } else { controller + 1 }
+
   match self {
     :plain => 1
     :weighted => u8(controller + 1)

@@ -152,3 +152,16 @@ test "backups with the same counts but different keys for a lost table are refus
   _ = cell.backups[1].apply(twin.put(each(0, 6), [1, 1, 1]))
   expect_refusal(cell.without([2, each(0, 2)]), :disagreement(2))
 }
+
+test "a recovery that's run twice can't tell its two tables apart, but their changes are caught" {
+  var first = sample_cell().without([1]), second = copy first
+  first.recover()
+  late = first.tables[1].put(0, [8, 8, 8])
+
+  // The first recovery's backups were never installed, and its table is lost in turn.
+  second.recover()
+  second.deliver(late)
+  update = second.tables[1].put(0, [9, 9, 9])
+  for edit backup in second.backups { expect backup.apply(update) fails :diverged }
+  expect_refusal(second.without([0, 2]), :disagreement(1))
+}
