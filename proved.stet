@@ -1,4 +1,7 @@
 // This file is only here for its proofs, and the package's users can't import it.
+
+must only panic explicitly
+
 import cost
 import ./fusion {
   Backup, Controller, ControllerCount, Delivery, NotAWholeCell, RecoveryRefused, Table, Update,
