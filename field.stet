@@ -68,19 +68,10 @@ simd fn add_by_nibbles<n>(edit sum: [u8; n], factor: u8, value: [u8; n]) {
 
   var low = nibble_table.rows[factor].low, high = nibble_table.rows[factor].high
   prove every byte: u8 { low[byte & 15] ^ high[byte >> 4] == product(factor, byte) } by {
-    prove nibble_table.rows[factor].are_for(factor, 16)
-    prove low[byte & 15] == product(factor, byte & 15)
-    prove high[byte >> 4] == product(factor, (byte >> 4) * 16)
-    prove byte == (byte & 15) ^ ((byte >> 4) * 16)
     distributes(factor, byte & 15, (byte >> 4) * 16)
   }
 
-  for k in 0..n {
-    invariant every done in 0..k { sum[done] == (old sum)[done] ^ product(factor, value[done]) }
-    invariant every left in k..n { sum[left] == (old sum)[left] }
-
-    sum[k] ^= low[value[k] & 15] ^ high[value[k] >> 4]
-  }
+  for k in 0..n { sum[k] ^= low[value[k] & 15] ^ high[value[k] >> 4] }
 }
 
 // One factor's products with each low half of a byte, and with each high half.
@@ -107,9 +98,6 @@ fn NibbleTable.new() -> NibbleTable {
     invariant every done in 0..factor { rows[done].are_for(u8(done), 16) }
 
     for nibble in 0..16 {
-      invariant every done in 0..factor { rows[done].are_for(u8(done), 16) }
-      invariant rows[factor].are_for(u8(factor), nibble)
-
       rows[factor].low[nibble] = multiply(u8(factor), u8(nibble))
       rows[factor].high[nibble] = multiply(u8(factor), u8(nibble * 16))
     }

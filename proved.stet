@@ -25,9 +25,6 @@ pub fn Cell.new(size: ControllerCount, nonce: u64) -> Cell fails NotAWholeCell {
   var tables = List<Table<Text, 16>>()
   for at in 0..size {
     invariant tables.size == at
-    invariant every done, each in tables {
-      each.controller == done and each.controller_count == size and each.entries.is_empty()
-    }
 
     tables.push(Table.new(at, size, nonce))
   }
@@ -41,7 +38,6 @@ pub fn Cell.put(edit self, controller: Controller, key: Text, value: Value) fail
   claim @tables[controller].entries.get(key) == value
 
   update = @tables[controller].put(key, value)
-  prove identical(@tables, (old @tables).with_item_at(controller, @tables[controller]))
   _ = @backups[0].apply(update)
   _ = @backups[1].apply(update)
 }
@@ -52,7 +48,6 @@ pub fn Cell.remove(edit self, controller: Controller, key: Text) fails UpdateRef
   claim not @tables[controller].entries.has(key)
 
   update = @tables[controller].remove(key) else return
-  prove identical(@tables, (old @tables).with_item_at(controller, @tables[controller]))
   _ = @backups[0].apply(update)
   _ = @backups[1].apply(update)
 }
@@ -75,9 +70,7 @@ pub fn Cell.lose_and_recover(edit self, first: Size, second: Size) fails Recover
   var tables = copy @tables, backups = copy @backups
   lose(edit tables, edit backups, first)
   lose(edit tables, edit backups, second)
-  prove fusion.are_survivors_of(tables, backups, @tables) by {
-    unfold fusion.are_survivors_of(tables, backups, @tables)
-  }
+  prove fusion.are_survivors_of(tables, backups, @tables)
 
   fusion.recover(edit tables, edit backups)
   self = Cell { tables, backups }

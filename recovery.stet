@@ -70,8 +70,6 @@ pub fn recover<K: Key + Copy + Owned, n>(
     if are_survivors_of(tables, backups, cell) {
       are_enough(tables, backups, cell.size) and all_agree(tables, backups)
     }
-  } by {
-    survivors_pass_the_checks(tables, backups, cell)
   }
 
   lost = lost_controllers(tables, backups)
@@ -81,21 +79,8 @@ pub fn recover<K: Key + Copy + Owned, n>(
   proof make_up_the_cell(tables, rebuilt, lost, backups)
   tables.append(rebuilt)
   sort_tables(edit tables)
-  prove every cell: List<Table<K, n>> {
-    if are_survivors_of(old tables, backups, cell) {
-      tables.size == cell.size and every at, each in tables { each.holds_same_as(cell[at]) }
-    }
-  } by {
-    prove are_from(found, cell)
-  }
 
   for at, edit backup in backups {
-    invariant every done in 0..at {
-      backups[done].parity == (old backups)[done].parity and backups[done].is_backup_of(tables)
-    }
-
-    invariant every left in at..backups.size { identical(backups[left], (old backups)[left]) }
-
     backup.note_rebuilds(lost)
     proof is_backup_again((old backups)[at], backup, lost, found, tables)
   }
@@ -203,9 +188,7 @@ fn Backup.note_rebuilds(edit self, lost: [Controller]) {
     every controller in lost { controller < @indexes.size }
   claim @has_noted(old self, lost)
 
-  for at, controller in lost {
-    invariant @has_noted(old self, lost[..at])
-
+  for controller in lost {
     @indexes[controller].history = @indexes[controller].history.after_rebuild()
   }
 }
@@ -244,7 +227,6 @@ fn lost_controllers<K: Key + Copy + Owned, n>(
   for controller in 0..size {
     invariant lost.size + has_survived[..controller].count(flag => flag) == controller
     invariant every at, each in lost { each < controller and (at == 0 or lost[at - 1] < each) }
-    invariant lost.all_distinct(each => each) and every each in lost { not has_survived[each] }
 
     if not has_survived[controller] { lost.push(controller) }
   }
@@ -320,21 +302,19 @@ fn rebuild_tables<K: Key + Copy + Owned, n>(
         every each in tables { backup.has_keys_of(each) }
       }
     }
-  } by {
-    cell_is_a_solution(cell, tables, lost, backups)
   }
 
   for at, each in tables {
     invariant are_remainders(remainders, backups, tables[..at])
 
     take_out(edit remainders, backups, each, proof_only(tables[..at]))
-    prove identical(tables[..at] + [each], tables[..at + 1])
   }
 
   var rebuilt = List<Table<K, n>>()
   for at, controller in lost {
-    invariant are_rebuilt(rebuilt, lost[..at], backups)
+    // Only the tables that are still to be rebuilt are left in the remainders.
     invariant are_remainders(remainders, backups, tables + rebuilt)
+    invariant are_rebuilt(rebuilt, lost[..at], backups)
     invariant every cell: List<Table<K, n>> {
       if are_survivors_of(tables, backups, cell) {
         is_solution(cell, tables + rebuilt, lost[at..], backups)
@@ -343,14 +323,6 @@ fn rebuild_tables<K: Key + Copy + Owned, n>(
 
     index = backups[0].indexes[controller]
     factors = isolating_factors(backups.map(backup => backup.parity), controller, lost.get(at + 1))
-
-    prove every cell: List<Table<K, n>> {
-      if are_survivors_of(tables, backups, cell) {
-        every sums in remainders { index.keys.size <= sums.size }
-      }
-    } by {
-      keys_fit(cell, tables + rebuilt, lost[at..], backups, remainders)
-    }
 
     // The keys come from the first backup, and the second may be too short for them.
     if remainders.any(sums => sums.size < index.keys.size) { fail :damaged }
@@ -364,11 +336,9 @@ fn rebuild_tables<K: Key + Copy + Owned, n>(
       }
     } by {
       solves_next_table(cell, tables + rebuilt, lost[at..], backups, remainders, factors, solved)
-      prove lost[at..][1..] == lost[at + 1..]
     }
 
     take_out(edit remainders, backups, solved, proof_only(tables + rebuilt))
-    prove identical(tables + rebuilt + [solved], tables + (rebuilt + [solved]))
     rebuilt.push(solved)
   }
 
@@ -398,13 +368,6 @@ fn take_out<K: Key + Copy + Owned, n>(
   claim if succeeds { are_remainders(remainders, backups, taken + [known]) }
 
   for at, backup in backups {
-    invariant have_same_sizes(remainders, backups)
-    invariant every done in 0..at {
-      backups[done].leaves(remainders[done], taken + [known]) and backups[done].has_keys_of(known)
-    }
-
-    invariant every left in at..backups.size { backups[left].leaves(remainders[left], taken) }
-
     if backup.indexes[known.controller].keys != known.entries.keys() { fail :damaged }
     spec before = remainders[at]
     add_table(edit remainders[at], backup.parity, known)
@@ -464,10 +427,6 @@ fn solve_entries<K: Key + Copy + Owned, n>(
   var entries = Map<K, [u8; n]>()
   entries.reserve(keys.size)
   for slot, key in keys {
-    invariant if keys.all_distinct(each => each) {
-      are_solved(entries, keys[..slot], remainders, factors)
-    }
-
     var value = [u8(0); n]
     for at, factor in factors {
       invariant every k in 0..n { value[k] == combination(remainders, factors, at, slot, k) }

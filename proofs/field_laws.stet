@@ -37,9 +37,7 @@ pub proof fn cramers_rule(scale: u8, a: u8, b: u8, c: u8, d: u8) {
   commutes(c, b)
   commutes(b, d)
   associates(scale, d, a)
-  associates(scale, b, c)
-  associates(scale, d, b)
-  associates(scale, b, d)
+  associates(scale, b, c)  // These two terms make up scale times the determinant.
 }
 
 // Such factors, f and g, do give x.
@@ -50,14 +48,13 @@ pub proof fn eliminates(f: u8, g: u8, a: u8, b: u8, c: u8, d: u8, x: u8, y: u8) 
   distributes(f, product(a, x), product(b, y))
   distributes(g, product(c, x), product(d, y))
   associates(f, a, x)
-  associates(f, b, y)
-  associates(g, c, x)
-  associates(g, d, y)
   distributes(x, product(f, a), product(g, c))
   commutes(x, product(f, a))
   commutes(x, product(g, c))
   identities(x)
   cancelled = product(product(f, b), y)
+
+  // The terms in x add up to x, and the two in y are equal, so they cancel.
   prove product(product(f, a), x) ^ product(product(g, c), x) == x
   adds(product(product(f, a), x), cancelled, product(product(g, c), x))
 }

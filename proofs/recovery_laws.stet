@@ -137,8 +137,6 @@ proof fn one_more_is_out<K: Key + Copy + Owned, n>(
 
   claim backup.leaves(after, taken + [known])
 
-  unfold backup.leaves(before, taken)
-  unfold backup.leaves(after, taken + [known])
   prove every slot in 0..after.size {
     every k in 0..n {
       after[slot][k]
@@ -146,11 +144,6 @@ proof fn one_more_is_out<K: Key + Copy + Owned, n>(
     }
   } by {
     sum_with_one_more(backup.parity, taken, known, slot, k)
-    field.adds(
-      backup.slots[slot][k],
-      weighted_sum(backup.parity, taken, slot, k),
-      known.share(backup.parity, slot, k),
-    )
   }
 }
 
@@ -162,14 +155,6 @@ proof fn nothing_remains<K: Key + Copy + Owned, n>(
   require are_remainders(remainders, backups, known), are_zeros(remainders)
   claim every at, backup in backups { backup.adds_up_to(known) } by {
     unfold backup.leaves(remainders[at], known)
-    prove every slot in 0..backup.slots.size {
-      every k in 0..n {
-        backup.slots[slot][k] == weighted_sum(backup.parity, known, slot, k)
-      }
-    } by {
-      prove remainders[at][slot][k] == 0
-      field.adds(backup.slots[slot][k], weighted_sum(backup.parity, known, slot, k), 0)
-    }
   }
 }
 
@@ -179,6 +164,8 @@ spec fn are_zeros<n>(remainders: [List<[u8; n]>]) -> Bool {
   }
 }
 
+// The survivors and the rebuilt tables are the whole cell, with the histories that they should
+// have.
 proof fn make_up_the_cell<K: Key + Copy + Owned, n>(
   tables: [Table<K, n>],
   rebuilt: [Table<K, n>],
@@ -200,21 +187,16 @@ proof fn sorted_tables_are_in_order<K: Key + Copy + Owned, n>(
   require every at in 1..sorted.size { sorted[at - 1].controller <= sorted[at].controller }
   claim are_in_order(sorted, found)
 
-  permutation_size(sorted, found)
-  permutation_has_same_items(sorted, found)
-  permutation_distinct(sorted, found, each => each.controller)
-  prove every each in sorted { each.controller_count == sorted.size }
+  // The controllers rise, so each is at least its place from the front, and at most its place from
+  // the back.
   prove every at in 1..sorted.size { sorted[at - 1].controller < sorted[at].controller }
   prove every at in 0..sorted.size { sorted[at].controller >= at }
   prove every back in 0..sorted.size {
     sorted[sorted.size - 1 - back].controller <= sorted.size - 1 - back
   }
-
-  prove every at in 0..sorted.size { sorted[at].controller == at } by {
-    prove sorted[sorted.size - 1 - (sorted.size - 1 - at)].controller <= at
-  }
 }
 
+// A surviving backup that has noted the rebuilds is a backup of the recovered cell.
 proof fn is_backup_again<K: Key + Copy + Owned, n>(
   before: Backup<K, n>,
   after: Backup<K, n>,
@@ -226,7 +208,6 @@ proof fn is_backup_again<K: Key + Copy + Owned, n>(
   require have_different_controllers(found), are_in_order(cell, found)
   claim after.is_backup_of(cell)
 
-  prove after.has_indexes_of(cell)
   prove every slot in 0..after.slots.size {
     every k in 0..n {
       after.slots[slot][k] == weighted_sum(after.parity, cell, slot, k)
@@ -248,16 +229,4 @@ proof fn recovery_remembers<K: Key + Copy + Owned, n>(
   require all_agree(survivors, backups), after.is_backup_of(cell), before.indexes.size == cell.size
   require every each in cell { each.is_kept_or_rebuilt(survivors, backups) }
   claim after.remembers(before, update, survivors)
-
-  if update.controller < cell.size {
-    was = before.indexes[update.controller].history
-    now = after.indexes[update.controller].history
-    prove now == cell[update.controller].history
-    prove cell[update.controller].is_kept_or_rebuilt(survivors, backups)
-    if survivors.any(each => each.controller == update.controller) {
-      prove now == was
-    } else {
-      prove now.is_rebuild_of(was)
-    }
-  }
 }

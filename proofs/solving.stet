@@ -91,53 +91,6 @@ spec fn are_solved<K: Key + Copy + Owned, n>(
   }
 }
 
-proof fn survivors_pass_the_checks<K: Key + Copy + Owned, n>(
-  tables: [Table<K, n>],
-  backups: [Backup<K, n>],
-  cell: [Table<K, n>],
-) {
-  require are_survivors_of(tables, backups, cell)
-  claim are_enough(tables, backups, cell.size) and all_agree(tables, backups)
-
-  unfold are_survivors_of(tables, backups, cell)
-}
-
-proof fn cell_is_a_solution<K: Key + Copy + Owned, n>(
-  cell: [Table<K, n>],
-  tables: [Table<K, n>],
-  lost: [Controller],
-  backups: [Backup<K, n>],
-) {
-  require are_survivors_of(tables, backups, cell), lost.size <= backups.size
-  require are_one_cell(tables, backups, lost.size + tables.size), are_missing(lost, tables)
-  claim is_solution(cell, tables, lost, backups)
-  claim every backup in backups {
-    every each in tables { backup.has_keys_of(each) }
-  }
-
-  unfold are_survivors_of(tables, backups, cell)
-  unfold is_solution(cell, tables, lost, backups)
-  prove cell.size == tables.size + lost.size by { cases backups.size == 0 }
-}
-
-proof fn keys_fit<K: Key + Copy + Owned, n>(
-  cell: [Table<K, n>],
-  known: [Table<K, n>],
-  missing: [Controller],
-  backups: [Backup<K, n>],
-  remainders: [List<[u8; n]>],
-) {
-  require is_solution(cell, known, missing, backups),
-    missing.size > 0,
-    have_same_sizes(remainders, backups)
-  claim backups.size > 0 and missing[0] < backups[0].indexes.size
-  claim every at, sums in remainders { backups[0].indexes[missing[0]].keys.size <= sums.size } by {
-    prove backups[at].indexes[missing[0]].keys.size == cell[missing[0]].entries.size
-  }
-
-  unfold is_solution(cell, known, missing, backups)
-}
-
 // What's left of a backup's sum is the shares of the tables that are missing.
 proof fn remainder_is_missing<K: Key + Copy + Owned, n>(
   cell: [Table<K, n>],
@@ -157,8 +110,6 @@ proof fn remainder_is_missing<K: Key + Copy + Owned, n>(
     == share_of(cell, missing.get(0), backups[at].parity, slot, k)
       ^ share_of(cell, missing.get(1), backups[at].parity, slot, k)
 
-  unfold is_solution(cell, known, missing, backups)
-  unfold backups[at].leaves(sums, known)
   parity = backups[at].parity
   taken = weighted_sum(parity, known, slot, k)
   first = share_of(cell, missing.get(0), parity, slot, k)
@@ -182,8 +133,6 @@ proof fn remainder_is_missing<K: Key + Copy + Owned, n>(
 
   prove weighted_sum(parity, cell, slot, k) == (taken ^ first) ^ second
   prove sums[slot][k] == weighted_sum(parity, cell, slot, k) ^ taken
-  field.adds(taken, first, second)
-  field.adds(first ^ second, taken, 0)
 }
 
 spec fn share_of<K: Key + Copy + Owned, n>(
@@ -209,6 +158,7 @@ proof fn same_tables_have_same_sum<K: Key + Copy + Owned, n>(
   order_is_ignored(parity, tables, cell, slot, k)
 }
 
+// Combining the remainders by the factors gives a byte of the first table that's missing.
 proof fn solves_one_byte<K: Key + Copy + Owned, n>(
   cell: [Table<K, n>],
   known: [Table<K, n>],
@@ -251,6 +201,7 @@ proof fn solves_one_byte<K: Key + Copy + Owned, n>(
   }
 }
 
+// So the table that's solved is the cell's own, and one fewer is missing.
 proof fn solves_next_table<K: Key + Copy + Owned, n>(
   cell: [Table<K, n>],
   known: [Table<K, n>],
@@ -273,9 +224,6 @@ proof fn solves_next_table<K: Key + Copy + Owned, n>(
   claim is_solution(cell, known + [solved], missing[1..], backups)
   claim every backup in backups { backup.has_keys_of(solved) }
 
-  unfold is_solution(cell, known, missing, backups)
-  unfold is_solution(cell, known + [solved], missing[1..], backups)
-  keys_fit(cell, known, missing, backups, remainders)
   original = cell[missing[0]]
   keys = backups[0].indexes[missing[0]].keys
   prove identical(keys, original.entries.keys())
@@ -287,13 +235,6 @@ proof fn solves_next_table<K: Key + Copy + Owned, n>(
   } by {
     solves_one_byte(cell, known, missing, backups, remainders, factors, slot, k)
   }
-
-  prove every slot in 0..keys.size {
-    identical(solved.entries.entry_list()[slot], original.entries.entry_list()[slot])
-  }
-
-  prove solved.holds_same_as(original)
-  prove identical(solved.entries.keys(), keys)
 }
 
 proof fn solution_leaves_nothing<K: Key + Copy + Owned, n>(
@@ -308,7 +249,6 @@ proof fn solution_leaves_nothing<K: Key + Copy + Owned, n>(
     are_remainders(remainders, backups, known)
   claim are_zeros(remainders) and are_from(known, cell)
 
-  unfold is_solution(cell, known, missing, backups)
   prove every at in 0..remainders.size {
     every slot in 0..remainders[at].size {
       every k in 0..n { remainders[at][slot][k] == 0 }

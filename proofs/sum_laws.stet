@@ -21,8 +21,6 @@ proof fn stays_a_backup<K: Key + Copy + Owned, n>(
   at = update.controller
   now = tables.with_item_at(at, changed)
   if after.has_applied(before, update) {
-    prove is_whole_cell(now)
-    prove after.has_indexes_of(now)
     prove every slot in 0..after.slots.size {
       every k in 0..n {
         after.slots[slot][k] == weighted_sum(after.parity, now, slot, k)
@@ -31,17 +29,9 @@ proof fn stays_a_backup<K: Key + Copy + Owned, n>(
       parity = before.parity
       delta = update.change.delta(tables[at].entries.size, slot, k)
       unused_slot_sums_to_zero(parity, tables, slot, k)
-      prove every other, each in tables { each.entries.size <= before.slots.size } by {
-        prove before.indexes[other].keys.size == each.entries.size
-      }
+      prove every other, each in tables { each.entries.size <= before.slots.size }
 
-      prove before.indexes[at].keys.size == tables[at].entries.size
-      prove after.slots[slot][k]
-        == weighted_sum(parity, tables, slot, k) ^ field.product(parity.weight(at), delta)
-      prove changed.byte_at(slot, k) == tables[at].byte_at(slot, k) ^ delta
       field.distributes(parity.weight(at), tables[at].byte_at(slot, k), delta)
-      prove changed.share(parity, slot, k)
-        == tables[at].share(parity, slot, k) ^ field.product(parity.weight(at), delta)
       sum_with_item_at(parity, tables, at, changed, slot, k)
       field.adds(
         weighted_sum(parity, tables, slot, k),
@@ -70,10 +60,6 @@ proof fn sum_with_item_at<K: Key + Copy + Owned, n>(
   last = tables.size - 1
   if at < last {
     sum_with_item_at(parity, tables[..last], at, changed, slot, k)
-    prove identical(
-      tables.with_item_at(at, changed)[..last],
-      tables[..last].with_item_at(at, changed),
-    )
   } else {
     prove identical(tables.with_item_at(at, changed)[..last], tables[..last])
   }
@@ -119,7 +105,6 @@ proof fn removal_adds_up<K: Key + Copy + Owned, n>(
       field.identities(weight)
       prove between[slot][k] == before[slot][k] ^ field.product(weight, first)
       prove after[slot][k] == between[slot][k] ^ field.product(weight, second)
-      prove change.delta(size, slot, k) == first ^ second
       field.distributes(weight, first, second)
     }
   }
@@ -149,8 +134,6 @@ proof fn sum_with_one_more<K: Key + Copy + Owned, n>(
 ) {
   claim weighted_sum(parity, tables + [more], slot, k)
     == weighted_sum(parity, tables, slot, k) ^ more.share(parity, slot, k)
-
-  prove identical((tables + [more])[..tables.size], tables)
 }
 
 proof fn sum_without<K: Key + Copy + Owned, n>(
@@ -169,15 +152,11 @@ proof fn sum_without<K: Key + Copy + Owned, n>(
   if at < last {
     rest = tables[..last].without(at)
     sum_without(parity, tables[..last], at, slot, k)
-    prove identical(tables.without(at), rest + [tables[last]])
-    sum_with_one_more(parity, rest, tables[last], slot, k)
     field.adds(
       weighted_sum(parity, rest, slot, k),
       tables[at].share(parity, slot, k),
       tables[last].share(parity, slot, k),
     )
-  } else {
-    prove identical(tables.without(at), tables[..last])
   }
 }
 
@@ -202,13 +181,6 @@ proof fn order_is_ignored<K: Key + Copy + Owned, n>(
     prove others.any(other => tables[last].holds_same_as(other))
     if others.find_where(other => tables[last].holds_same_as(other)) is some(at) {
       rest = others.without(at)
-      prove every done in 0..last {
-        every i, other in others {
-          if tables[done].holds_same_as(other) {
-            i != at and tables[done].holds_same_as(rest[if i < at { i } else { i - 1 }])
-          }
-        }
-      }
 
       order_is_ignored(parity, tables[..last], rest, slot, k)
       sum_without(parity, others, at, slot, k)
