@@ -41,7 +41,7 @@ demo/main.stet is a longer example. A key is any type that a Map accepts and `by
 ### Across machines
 1. **Send each update along a chain:** from its controller to one backup, and from there to the other, which acknowledges it. Each sender keeps the update until then, and sends it again as needed. That way, if controllers are lost, the second backup can always catch up with the first.
 2. **Before a recovery,** pause changes, and deliver what the survivors have kept. `:disagreement` names a controller whose updates haven't all arrived, or differ among the survivors. If only one table is lost, you can instead leave out a backup that lags, and it's rebuilt too.
-3. **After a recovery,** install the rebuilt tables and *both* backups, since those now refuse late updates from the lost tables.
+3. **After a recovery,** install the rebuilt tables and *both* backups, since those now refuse late updates from the lost tables. Install the backups before a rebuilt table makes a change. If you recovered again from the old backups, they couldn't tell the two rebuilt tables apart, and the second would be like one that started from a saved table.
 
 ### Starting from a saved table
 A saved table may be behind the backups, and would then give its next changes numbers that are taken. So before it makes a change:
@@ -69,20 +69,43 @@ Measured by bench/main.stet, on one core of a Xeon with AVX-512, where runs vary
 | 4 | 490,000 | 16 | 260 ns | 90 ms |
 
 ## What's proved
-- A backup has exactly as many value slots as its longest list of keys. That each list matches its table is tested, and checked in every recovery.
-- A repeated update is ignored, and so is never applied twice. The next update in order is accepted, unless it follows a hash other than the backup's or names a slot that its table doesn't have. No other is applied. An update that's ignored or refused changes nothing.
-- An update is refused as `:diverged` just when it's next and follows another hash, or has the latest number and another hash. One from an unknown table, or that's numbered past its table's rebuild, gets another refusal.
-- Applying an update takes at most two multiply-and-adds of a value.
+sums.stet says what it means to be *a backup of* some tables: it has each table's history and keys, and each slot is the weighted sum of their values.
+
+**Recovery**
+- If the survivors are a cell's tables and backups of those same tables, and at most two parts are missing, recovery succeeds, and every table has exactly its keys and values. The survivors may come in any order.
 - Recovery succeeds only if every surviving table and backup has the same update counts and hashes as every surviving backup. If it's refused, it changes nothing.
-- `put` and `remove` change just their own key, and number their updates one after another. Each update carries its table's hash from before and after.
+- After any recovery that succeeds, both backups are backups of the tables that it hands back. Surviving tables are as they were, and a rebuilt one has the backups' history, with one more rebuild.
+- What a surviving backup called a repeat or `:superseded`, both backups still do. A lost table's updates that it didn't have are now `:superseded`. Later updates and recoveries don't undo either.
+
+**Updates**
+- `put` and `remove` change just their own key, and number their updates one after another. Each update says exactly how its table's keys and values changed, and carries its hash from before and after.
+- The new hash is made from the old one, the kind of change, all the bytes of the value that's put, and all the bytes of a new key or else the slot of an old one.
+- `Backup.new` makes a backup of any whole cell. A backup of some tables accepts the next update from any of them, and is then a backup of the tables with that change. It has exactly as many value slots as the largest of them.
+- A repeated update is ignored, and so is never applied twice. The next update in order is accepted, unless it follows a hash other than the backup's or names a slot that its table doesn't have. No other is applied. An update that's ignored or refused changes nothing.
+- An update is refused as `:diverged` just when it's next and follows another hash, or has the latest number and another hash. One from an unknown table gets another refusal, and one that's numbered past its table's rebuild is `:superseded`.
+
+**Both together.** proved.stet has a cell that makes the real calls, and delivers each update to both backups. After any run of changes and losses of two parts, nothing has been refused, and each table holds just what was put in it.
+
+**Work**
+- Applying an update takes at most two multiply-and-adds of a value.
+- The steps that `put`, `remove` and `apply` take have a limit that depends on the sizes of the key and the value, and not on the size of any table or its number of updates. This uses Stet's model of steps, in which a Map lookup costs the size of its key, and the occasional growth of a List or a Map isn't a cost of one call. It's proved for Int and Text keys, with values of 1, 16 and 1,024 bytes.
+
+**Arithmetic**
+- Multiplication, alone or in a vector, equals long multiplication in the field, and has the laws that recovery needs.
 - No index or arithmetic in the package can panic, short of 2^56 updates to one table. `Table.new` does if the controller isn't in the cell.
 
-The proofs are checked for the key types and value sizes that this project uses: u32, Int and Text, and several sizes from 1 to 65,536 bytes.
+### Where the proofs stop
+- They're checked for the key types and value sizes that this project uses: u32, Int and Text, and several sizes from 1 to 65,536 bytes. The cell in proved.stet has Text keys and values of 16 bytes.
+- Recovery is proved right for survivors that hold the same changes, but all that it can compare is counts and hashes. That those are equal only if the changes are is left to the hash, and is only tested.
+- They're about values in memory. Sending and saving them, and keeping an update until it's acknowledged, are only tested.
 
 ## What's only tested
-- **That recovery succeeds, and returns the right keys and values.** Tests compare it with plain mirrors after generated changes, and on a network that loses, repeats and reorders updates. test/largest.stet loses every pair in a cell of 255.
-- **That different changes get different hashes, and the same changes the same.** tests/logged.tests restarts tables at random, and compares every answer with a model that keeps whole logs.
-- That an updated backup equals one made afresh, and doesn't grow with the number of updates, and that a lost table's late updates are refused.
-- The field's arithmetic, on every pair of bytes.
+- **That different changes get different hashes, and the same changes the same.** tests/digests.tests changes each bit of a value and each byte of a key. tests/logged.tests restarts tables at random, and compares every answer with a model that keeps whole logs.
+- **That no acknowledged update is lost** on a network that loses, repeats and reorders updates, when they're sent as described above.
+- **The bytes of updates, tables and backups.** tests/formats.tests pins them and the hash's value, so that builds keep agreeing with each other and with what's been saved.
+- Which reason a refused recovery gives, and the `:unknown_table`, `:out_of_order` and `:damaged` of a refused update.
+- That a backup's bytes don't grow with the number of updates.
+- The optimized build, with its real vector instructions. test/largest.stet loses every pair in a cell of 255.
 
-Each recovery also checks at run time that the tables add up to the surviving backups. With a backup to spare, that catches a damaged one. With none to spare, damaged values can go unnoticed.
+## What's checked at run time
+Each recovery checks that the tables add up to the surviving backups. With a backup to spare, that catches a damaged one. With none to spare, damaged values can go unnoticed.
