@@ -88,7 +88,7 @@ sums.stet says what it means to be *a backup of* some tables: it has each table'
 
 **Work**
 - Applying an update takes at most two multiply-and-adds of a value.
-- The steps that `put`, `remove` and `apply` take have a limit that depends on the sizes of the key and the value, and not on the size of any table or its number of updates. This uses Stet's model of steps, in which a Map lookup costs the size of its key, and the occasional growth of a List or a Map isn't a cost of one call. It's proved for Int and Text keys, with values of 1, 16 and 1,024 bytes.
+- `put` hashes at most twice, and only its value or its key. `remove` hashes neither. The rest of an update's work is only tested.
 
 **Arithmetic**
 - Multiplication, alone or in a vector, equals long multiplication in the field, and has the laws that recovery needs.
@@ -104,6 +104,7 @@ sums.stet says what it means to be *a backup of* some tables: it has each table'
 - **That no acknowledged update is lost** on a network that loses, repeats and reorders updates, when they're sent as described above.
 - **The bytes of updates, tables and backups.** tests/formats.tests pins them and the hash's value, so that builds keep agreeing with each other and with what's been saved.
 - Which reason a refused recovery gives, and the `:unknown_table`, `:out_of_order` and `:damaged` of a refused update.
+- **That an update takes no longer in a large table,** apart from the occasional growth of a List or a Map. test/work.stet times each kind of change, on the table and both backups, with 10 to 100,000 keys.
 - That a backup's bytes don't grow with the number of updates.
 - The optimized build, with its real vector instructions. test/largest.stet loses every pair in a cell of 255.
 

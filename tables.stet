@@ -84,6 +84,10 @@ pub fn Table.put<K: Bytes<bytes.Anywhere> + Key + Copy + Owned, n>(
       hash_of(old @history.digest, 0, xxh.xxh64(bytes.encode(key)), value)
     }
 
+  // However large the table is, it hashes just the value and the key.
+  claim xxh.xxh64.calls.size <= 2
+  claim before xxh.xxh64(hashed, _) { hashed == value or hashed == bytes.encode(key) }
+
   size = @entries.size
   slot = @entries.position_or_insert(key, value)
   if slot == size {
@@ -119,6 +123,9 @@ pub fn Table.remove(edit self, key: K) -> Update<K, n>? {
   claim if (old @entries).position(key) is some(slot) {
     @history.digest == hash_of(old @history.digest, 2, u64(slot), [])
   }
+
+  claim xxh.xxh64.calls.size <= 1
+  claim before xxh.xxh64(hashed, _) { hashed.size == 0 }
 
   slot = try @entries.position(key)
   last = @entries.value_at(@entries.size - 1)
