@@ -1,0 +1,8 @@
+#!/bin/sh
+# The user's steps that prove too much for the gate. Run it from the project's top.
+. test/users/steps.sh
+
+new_program proves_its_packages
+add_package
+cp "$readme_example" src/main.stet
+step stet prove deps

@@ -1,0 +1,19 @@
+#!/bin/sh
+# Adds the package to new programs as README.md says, and builds on it. Stet checks a package again
+# in each user's program, and that can fail although the project's own proofs pass.
+. test/users/steps.sh
+
+new_program imports_later
+add_package
+cp "$readme_example" src/main.stet
+builds_and_prints '[4, 5]'
+
+new_program imports_first
+cp "$readme_example" src/main.stet
+add_package
+builds_and_prints '[4, 5]'
+
+new_program own_key
+cp "$package/test/users/own_key.stet.txt" src/main.stet
+add_package
+builds_and_prints 2

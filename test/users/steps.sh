@@ -1,0 +1,39 @@
+# A user's steps, for the scripts that try the package from outside. Source it at the project's top.
+# The programs beside it end in .txt, since they only compile where the package has been added.
+set -eu
+
+package=$PWD
+scratch=$(mktemp -d)
+trap 'rm -rf "$scratch"' EXIT
+log=$scratch/log
+
+# The example is taken from README.md, so that what's tried is what users copy.
+readme_example=$scratch/example.stet
+sed -n '/^```stet$/,/^```$/p' README.md | grep -v '^```' > "$readme_example"
+
+fail() {
+  cat "$log"
+  echo "$(basename "$PWD"): $1"
+  exit 1
+}
+
+step() { "$@" > "$log" 2>&1 || fail "\`$*\` exited with status $?"; }
+
+# Makes a program with this name outside the project, and goes into its folder.
+new_program() {
+  cd "$scratch"
+  step stet new "$1" tool empty
+  cd "$1"
+}
+
+add_package() {
+  step stet add "$package" robots/fusion
+  grep -qx 'add: passed\.' "$log" || fail "adding the package didn't pass"
+  if grep -qi 'not proved' "$log"; then fail "something was reported as not proved"; fi
+}
+
+builds_and_prints() {
+  step stet build
+  step tmp/main
+  [ "$(cat "$log")" = "$1" ] || fail "it should have printed $1"
+}
