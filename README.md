@@ -96,6 +96,7 @@ sums.stet says what it means to be *a backup of* some tables: it has each table'
 
 ### Where the proofs stop
 - They're checked for the key types and value sizes that this project uses: u32, Int and Text, and several sizes from 1 to 65,536 bytes. The cell in proved.stet has Text keys and values of 16 bytes.
+- The limit on `put`'s hashing is proved in proved.stet, for those three key types. A key type of your own may do more hashing as it's encoded.
 - Recovery is proved right for survivors that hold the same changes, but all that it can compare is counts and hashes. That those are equal only if the changes are is left to the hash, and is only tested.
 - They're about values in memory. Sending and saving them, and keeping an update until it's acknowledged, are only tested.
 
@@ -106,6 +107,7 @@ sums.stet says what it means to be *a backup of* some tables: it has each table'
 - Which reason a refused recovery gives, and the `:unknown_table`, `:out_of_order` and `:damaged` of a refused update.
 - **That an update takes no longer in a large table,** apart from the occasional growth of a List or a Map. test/work.stet times each kind of change, on the table and both backups, with 10 to 100,000 keys.
 - That a backup's bytes don't grow with the number of updates.
+- **That a program can add the package and build on it.** test/adding.sh does so with the example above, and with several kinds of key. slow/proving.sh runs `stet prove deps` in such a program.
 - The optimized build, with its real vector instructions. test/largest.stet loses every pair in a cell of 255.
 
 ## What's checked at run time

@@ -84,9 +84,7 @@ pub fn Table.put<K: Bytes<bytes.Anywhere> + Key + Copy + Owned, n>(
       hash_of(old @history.digest, 0, xxh.xxh64(bytes.encode(key)), value)
     }
 
-  // However large the table is, it hashes just the value and the key.
-  claim xxh.xxh64.calls.size <= 2
-  claim before xxh.xxh64(hashed, _) { hashed == value or hashed == bytes.encode(key) }
+  // The limit on what it hashes is claimed in proved.stet.
 
   size = @entries.size
   slot = @entries.position_or_insert(key, value)
