@@ -12,6 +12,7 @@ new_program imports_first
 cp "$readme_example" src/main.stet
 add_package
 builds_and_prints '[4, 5]'
+releases_and_prints '[4, 5]'
 
 new_program own_key
 cp "$package/test/users/own_key.stet.txt" src/main.stet

@@ -32,8 +32,19 @@ add_package() {
   if grep -qi 'not proved' "$log"; then fail "something was reported as not proved"; fi
 }
 
+prints() {
+  step "$1"
+  [ "$(cat "$log")" = "$2" ] || fail "$1 should have printed $2"
+}
+
 builds_and_prints() {
   step stet build
-  step tmp/main
-  [ "$(cat "$log")" = "$1" ] || fail "it should have printed $1"
+  prints tmp/main "$1"
+}
+
+# Unlike a build, a release proves the package's guards again, for the program's own types.
+releases_and_prints() {
+  step stet accept
+  step stet release
+  prints out/main "$1"
 }
