@@ -6,3 +6,8 @@ new_program proves_its_packages
 add_package
 cp "$readme_example" src/main.stet
 step stet prove deps
+
+new_program every_key
+cp "$package/test/users/every_key.stet.txt" src/main.stet
+add_package
+releases_and_prints recovered

@@ -18,6 +18,7 @@ new_program own_key
 cp "$package/test/users/own_key.stet.txt" src/main.stet
 add_package
 builds_and_prints 2
+releases_and_prints 2
 
 new_program every_key
 cp "$package/test/users/every_key.stet.txt" src/main.stet
