@@ -163,14 +163,18 @@ fn sort_tables<K: Key + Copy + Owned, n>(edit tables: [Table<K, n>]) {
 }
 
 // Adds the backups that are missing, and puts the plain one first.
+//
+// Here and in `take_out`, what's known of the sums is a claim's condition. As a `proved require`,
+// it stops a user's release from proving the package's guards, which test/adding.sh would show.
 fn complete_backups<K: Key + Copy + Owned, n>(
   edit backups: List<Backup<K, n>>,
   tables: [Table<K, n>],
 ) {
   require 1 <= tables.size <= max_controllers
   proved require is_whole_cell(tables), have_different_parities(backups)
-  proved require every backup in backups { backup.is_backup_of(tables) }
-  claim are_backups_of(backups, tables)
+  claim if (old backups).all(backup => backup.is_backup_of(tables)) {
+    are_backups_of(backups, tables)
+  }
 
   if not backups.any(backup => backup.parity == :plain) { backups.push(fuse(:plain, tables)) }
   if not backups.any(backup => backup.parity == :weighted) { backups.push(fuse(:weighted, tables)) }
@@ -307,7 +311,7 @@ fn rebuild_tables<K: Key + Copy + Owned, n>(
   for at, each in tables {
     invariant are_remainders(remainders, backups, tables[..at])
 
-    take_out(edit remainders, backups, each, proof_only(tables[..at]))
+    take_out(edit remainders, backups, each)
   }
 
   var rebuilt = List<Table<K, n>>()
@@ -338,7 +342,7 @@ fn rebuild_tables<K: Key + Copy + Owned, n>(
       solves_next_table(cell, tables + rebuilt, lost[at..], backups, remainders, factors, solved)
     }
 
-    take_out(edit remainders, backups, solved, proof_only(tables + rebuilt))
+    take_out(edit remainders, backups, solved)
     rebuilt.push(solved)
   }
 
@@ -360,18 +364,35 @@ fn take_out<K: Key + Copy + Owned, n>(
   edit remainders: [List<[u8; n]>],
   backups: [Backup<K, n>],
   known: Table<K, n>,
-  taken: ProofOnly<List<Table<K, n>>>,
 ) fails RecoveryRefused {
-  proved require are_remainders(remainders, backups, taken)
+  proved require have_same_sizes(remainders, backups)
   proved require every backup in backups { known.controller < backup.indexes.size }
   claim succeeds == every backup in backups { backup.has_keys_of(known) }
-  claim if succeeds { are_remainders(remainders, backups, taken + [known]) }
+  claim every taken: List<Table<K, n>> {
+    if succeeds and are_remainders(old remainders, backups, taken) {
+      are_remainders(remainders, backups, taken + [known])
+    }
+  }
 
   for at, backup in backups {
+    invariant have_same_sizes(remainders, backups)
+    invariant every left in at..backups.size { remainders[left] == (old remainders)[left] }
+    invariant every done in 0..at {
+      every taken: List<Table<K, n>> {
+        if backups[done].leaves((old remainders)[done], taken) {
+          backups[done].leaves(remainders[done], taken + [known])
+        }
+      }
+    }
+
     if backup.indexes[known.controller].keys != known.entries.keys() { fail :damaged }
     spec before = remainders[at]
     add_table(edit remainders[at], backup.parity, known)
-    proof one_more_is_out(backup, before, remainders[at], taken, known)
+    prove every taken: List<Table<K, n>> {
+      if backup.leaves(before, taken) { backup.leaves(remainders[at], taken + [known]) }
+    } by {
+      one_more_is_out(backup, before, remainders[at], taken, known)
+    }
   }
 }
 

@@ -1,6 +1,6 @@
 #!/bin/sh
-# Adds the package to new programs as README.md says, and builds on it. Stet checks a package again
-# in each user's program, and that can fail although the project's own proofs pass.
+# Adds the package to new programs as README.md says, and builds and releases them. Stet checks a
+# package again in each user's program, and that can fail although the project's own proofs pass.
 . test/users/steps.sh
 
 new_program imports_later
