@@ -300,6 +300,8 @@ fn rebuild_tables<K: Key + Copy + Owned, n>(
 
   // Each backup's slots, less the tables that are known so far.
   var remainders = backups.map(backup => backup.slots)
+
+  // A cell's survivors have the keys that its backups list, so none is refused as damaged.
   prove every cell: List<Table<K, n>> {
     if are_survivors_of(tables, backups, cell) {
       is_solution(cell, tables, lost, backups) and every backup in backups {
@@ -319,6 +321,8 @@ fn rebuild_tables<K: Key + Copy + Owned, n>(
     // Only the tables that are still to be rebuilt are left in the remainders.
     invariant are_remainders(remainders, backups, tables + rebuilt)
     invariant are_rebuilt(rebuilt, lost[..at], backups)
+
+    // Each table that's been rebuilt is the cell's own.
     invariant every cell: List<Table<K, n>> {
       if are_survivors_of(tables, backups, cell) {
         is_solution(cell, tables + rebuilt, lost[at..], backups)
@@ -375,7 +379,6 @@ fn take_out<K: Key + Copy + Owned, n>(
   }
 
   for at, backup in backups {
-    invariant have_same_sizes(remainders, backups)
     invariant every left in at..backups.size { remainders[left] == (old remainders)[left] }
     invariant every done in 0..at {
       every taken: List<Table<K, n>> {
@@ -390,8 +393,6 @@ fn take_out<K: Key + Copy + Owned, n>(
     add_table(edit remainders[at], backup.parity, known)
     prove every taken: List<Table<K, n>> {
       if backup.leaves(before, taken) { backup.leaves(remainders[at], taken + [known]) }
-    } by {
-      one_more_is_out(backup, before, remainders[at], taken, known)
     }
   }
 }

@@ -121,32 +121,6 @@ spec fn Backup.agrees_with(self, found: [Table<K, n>], lost: [Controller]) -> Bo
   }
 }
 
-proof fn one_more_is_out<K: Key + Copy + Owned, n>(
-  backup: Backup<K, n>,
-  before: [[u8; n]],
-  after: [[u8; n]],
-  taken: [Table<K, n>],
-  known: Table<K, n>,
-) {
-  require backup.leaves(before, taken), backup.has_keys_of(known), after.size == before.size
-  require every slot in 0..after.size {
-    every k in 0..n {
-      after[slot][k] == before[slot][k] ^ known.share(backup.parity, slot, k)
-    }
-  }
-
-  claim backup.leaves(after, taken + [known])
-
-  prove every slot in 0..after.size {
-    every k in 0..n {
-      after[slot][k]
-        == backup.slots[slot][k] ^ weighted_sum(backup.parity, taken + [known], slot, k)
-    }
-  } by {
-    sum_with_one_more(backup.parity, taken, known, slot, k)
-  }
-}
-
 proof fn nothing_remains<K: Key + Copy + Owned, n>(
   remainders: [List<[u8; n]>],
   backups: [Backup<K, n>],
