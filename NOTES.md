@@ -1,9 +1,5 @@
 # Notes
 
-## Open questions
-- **May a key be required to have bytes?** Here `put` needs a key that `bytes` can write, even in a cell that never saves or sends anything. Telling two changes apart by their keys takes a hash of the key, and Stet can only hash a value's bytes.
-- **Does rule 7 have to hold if a recovery's backups are never installed?** Here it needn't. Two recoveries from the same old backups make tables that no backup can tell apart, so a late update from the first can be applied in place of the second's. The second is then refused as `:diverged`, and has to be rebuilt. Telling them apart would take a new nonce for each call of `recover`, and would change the saved bytes.
-
 ## What must always hold
 1. Whichever two tables I lose, I get back exactly their acknowledged keys and values. An update is acknowledged once both backups have applied it, and I keep it until then. A backup counts as one of the two losses.
 2. A backup never holds more value slots than the largest table.
@@ -11,10 +7,12 @@
 4. Recovery refuses survivors that haven't seen the same updates, even with equal counts and no backup to spare, and doesn't hand me a wrong table.
 5. An update or a recovery that's refused changes nothing.
 6. An update costs a backup the same parity work, and its table the same hashing, however large the tables are. A backup doesn't grow with the number of updates.
-7. A late update from a table that I've lost can't spoil the one that took its place.
+7. Once a recovery's backups are installed, a late update from a table that I've lost can't spoil the one that took its place. I install them before a rebuilt table makes a change.
 8. Restarting from a saved table never makes recovery hand me contents that the table never had.
 9. A backup never applies an update that follows changes other than the ones it has.
 10. Updates, tables and backups that one build saved or sent mean the same to the next, and the same changes get the same hash.
+11. My keys have to be ones that `bytes` can write, even in a cell that never saves or sends anything.
+12. I can add the package as README.md says, and build on it, with no step failing. Adding it reports nothing as not proved, whether or not my program imports it yet, and whatever my keys are.
 
 Rules 4, 8 and 9 rest on a hash, and README.md says how rarely it misses.
 

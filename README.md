@@ -4,7 +4,7 @@ Protects up to 255 live keyed tables with just two backups, and rebuilds any two
 A backup stores one finite-field sum of all the tables' values, slot by slot, and a list of each table's keys. A removal moves a table's last entry into the hole, so a backup has only as many value slots as the largest table. Each change is applied straight to the sums, with at most two multiply-and-adds of a value.
 
 ## Using it
-Add the package with `stet add DIR robots/fusion`, where DIR is this folder.
+Add the package with `stet add DIR robots/fusion`, where DIR is this folder. It passes, and mentions one guard that could panic, which takes 2^56 updates to one table.
 
 ```stet
 import robots/fusion { Backup, Table }
