@@ -7,6 +7,11 @@ add_package
 cp "$readme_example" src/main.stet
 step stet prove deps
 
+new_program own_key
+cp "$package/test/users/own_key.stet.txt" src/main.stet
+add_package
+releases_and_prints 2
+
 new_program every_key
 cp "$package/test/users/every_key.stet.txt" src/main.stet
 add_package

@@ -1,6 +1,7 @@
 #!/bin/sh
 # Adds the package to new programs as README.md says, and builds and releases them. Stet checks a
 # package again in each user's program, and that can fail although the project's own proofs pass.
+# With an empty cache the first add takes about a minute, but the gate has to notice if it fails.
 . test/users/steps.sh
 
 new_program imports_later
@@ -18,7 +19,6 @@ new_program own_key
 cp "$package/test/users/own_key.stet.txt" src/main.stet
 add_package
 builds_and_prints 2
-releases_and_prints 2
 
 new_program every_key
 cp "$package/test/users/every_key.stet.txt" src/main.stet
