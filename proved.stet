@@ -76,6 +76,35 @@ pub fn Cell.lose_and_recover(edit self, first: Size, second: Size) fails Recover
   self = Cell { tables, backups }
 }
 
+// The same, but the first recovery is only partly installed before any two parts are missing again.
+// A surviving backup that it didn't reach is as it was.
+pub fn Cell.recover_in_two_tries(
+  edit self,
+  lost: [Size; 2],
+  is_reached: [Bool; 2],
+  lost_next: [Size; 2],
+) fails RecoveryRefused {
+  claim succeeds and @tables.size == old @tables.size
+  claim every at, each in @tables { each.entries == (old @tables)[at].entries }
+
+  var tables = copy @tables, backups = copy @backups
+  lose(edit tables, edit backups, lost[0])
+  lose(edit tables, edit backups, lost[1])
+  prove fusion.are_survivors_of(tables, backups, @tables)
+
+  old_backups = copy backups
+  fusion.recover(edit tables, edit backups)
+  for backup in old_backups {
+    at = if backup.parity == :plain { 0 } else { 1 }
+    if not is_reached[at] { backups[at] = backup }
+  }
+
+  lose(edit tables, edit backups, lost_next[0])
+  lose(edit tables, edit backups, lost_next[1])
+  fusion.recover(edit tables, edit backups)
+  self = Cell { tables, backups }
+}
+
 fn lose(edit tables: List<Table<Text, 16>>, edit backups: List<Backup<Text, 16>>, part: Size) {
   if part < tables.size {
     _ = tables.remove(part)

@@ -69,7 +69,8 @@ fn Network.receive(edit self, message: Message) {
   }
 }
 
-fn Network.lose_and_recover(edit self, lost: [Int]) {
+// Returns the surviving backups as they were before the recovery.
+fn Network.lose_and_recover(edit self, lost: [Int]) -> List<Backup<Int, 3>> {
   for part in lost {
     if part < @kept.size { @kept[part].clear() }
   }
@@ -86,6 +87,7 @@ fn Network.lose_and_recover(edit self, lost: [Int]) {
       else panic("backups"),
   }
 
+  old_backups = copy left.backups
   left.recover()
   for controller, each in left.tables {
     count = each.history.count
@@ -95,6 +97,22 @@ fn Network.lose_and_recover(edit self, lost: [Int]) {
   }
 
   @cell = left
+  old_backups
+}
+
+// Installing a recovery's results may be cut short at any point, and any number of times. A backup
+// that wasn't reached is then as it was. A lost part is still missing, or else another may be.
+fn Network.recover_in_tries(edit self, edit rng: random.Rng) {
+  var lost = List.filled_by(2, _ => rng.below(controllers + 2))
+  loop {
+    old_backups = @lose_and_recover(lost)
+    if rng.chance(0.5) { return }
+    for backup in old_backups {
+      if rng.chance(0.5) { @cell.backups[Int(backup.parity)] = backup }
+    }
+
+    lost = lost.map(part => if rng.chance(0.5) { part } else { rng.below(controllers + 2) })
+  }
 }
 
 test "no acknowledged update is lost, whatever the network does" (seed: u32) {
@@ -102,7 +120,7 @@ test "no acknowledged update is lost, whatever the network does" (seed: u32) {
   for _ in 0..120 {
     controller = rng.below(controllers)
     match rng.below(20) {
-      0 => network.lose_and_recover([rng.below(controllers + 2), rng.below(controllers + 2)])
+      0 => network.recover_in_tries(edit rng)
       1..=2 => network.change(controller, rng.below(4), none)
       3..=6 => network.change(controller, rng.below(4), [u8(rng.below(256)), 0, u8(rng.below(256))])
       else => {
@@ -112,7 +130,7 @@ test "no acknowledged update is lost, whatever the network does" (seed: u32) {
     }
   }
 
-  network.lose_and_recover([0, 1])
+  _ = network.lose_and_recover([0, 1])
 }
 
 test "bytes that are cut short, or are for another size of value, don't read back" {
