@@ -1,7 +1,7 @@
 # Notes
 
 ## What must always hold
-1. Whichever two tables I lose, I get back exactly their acknowledged keys and values. An update is acknowledged once both backups have applied it, and I keep it until then. A backup counts as one of the two losses.
+1. Whichever two tables I lose, I get back exactly their acknowledged keys and values. An update is acknowledged once both backups have applied it, and I keep it until then. A backup counts as one of the two losses, but not just because an earlier recovery wasn't installed on it.
 2. A backup never holds more value slots than the largest table.
 3. Delivering an update again changes nothing, and it's called a repeat however late it comes.
 4. Recovery refuses survivors that haven't seen the same updates, even with equal counts and no backup to spare, and doesn't hand me a wrong table.
@@ -22,5 +22,6 @@ Rules 4, 8 and 9 rest on a hash, and README.md says how rarely it misses.
 - An update from a table that has since been rebuilt is refused as `:superseded` if it's numbered past the rebuild. Otherwise it's a repeat, or `:diverged` if it has the backup's latest number and isn't that update.
 - An update that leaves a gap is refused as `:out_of_order`, even if its table has diverged.
 - Each rebuild of a table adds 8 bytes to its history for good, in the table and in each backup.
-- Recovery with nothing lost succeeds if the survivors agree, and only puts them in order.
+- Recovery refuses a table that either backup knows to have been replaced, even if it has all the same updates.
+- Recovery with nothing lost succeeds if the survivors agree. It only puts them in order, and tells a backup of any rebuilds that it missed.
 - With both backups lost, there's nothing to check the tables against, so they're backed up as they are.

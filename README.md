@@ -40,8 +40,9 @@ demo/main.stet is a longer example. A key is any type that a Map accepts and `by
 
 ### Across machines
 1. **Send each update along a chain:** from its controller to one backup, and from there to the other, which acknowledges it. Each sender keeps the update until then, and sends it again as needed. That way, if controllers are lost, the second backup can always catch up with the first.
-2. **Before a recovery,** pause changes, and deliver what the survivors have kept. `:disagreement` names a controller whose updates haven't all arrived, or differ among the survivors. If only one table is lost, you can instead leave out a backup that lags, and it's rebuilt too.
+2. **Before a recovery,** pause changes, and deliver what the survivors have kept. `:disagreement` names a controller whose updates haven't all arrived or differ among the survivors, or whose table has already been replaced. If only one table is lost, you can instead leave out a backup that lags, and it's rebuilt too.
 3. **After a recovery,** install the rebuilt tables and *both* backups, since those now refuse late updates from the lost tables. Install the backups before a rebuilt table makes a change. If you recovered again from the old backups, they couldn't tell the two rebuilt tables apart, and the second would be like one that started from a saved table.
+4. **If installing is cut short,** recover again from what the machines now have. A backup that wasn't reached is still good, as long as no rebuilt table has made a change.
 
 ### Starting from a saved table
 A saved table may be behind the backups, and would then give its next changes numbers that are taken. So before it makes a change:
@@ -73,8 +74,9 @@ sums.stet says what it means to be *a backup of* some tables: it has each table'
 
 **Recovery**
 - If the survivors are a cell's tables and backups of those same tables, and at most two parts are missing, recovery succeeds, and every table has exactly its keys and values. The survivors may come in any order.
-- Recovery succeeds only if every surviving table and backup has the same update counts and hashes as every surviving backup. If it's refused, it changes nothing.
-- After any recovery that succeeds, both backups are backups of the tables that it hands back. Surviving tables are as they were, and a rebuilt one has the backups' history, with one more rebuild.
+- That holds too if a backup has missed a table's rebuilds, and the table hasn't changed since. The backups that a successful recovery was given are like that, so they still protect the tables that it hands back.
+- Recovery succeeds only if every surviving table and backup has the same update counts and hashes as every surviving backup, and no backup knows a surviving table to have been replaced. If it's refused, it changes nothing.
+- After any recovery that succeeds, both backups are backups of the tables that it hands back. Surviving tables are as they were, and a rebuilt one has the backups' history, with one more rebuild than either knew of.
 - What a surviving backup called a repeat or `:superseded`, both backups still do. A lost table's updates that it didn't have are now `:superseded`. Later updates and recoveries don't undo either.
 
 **Updates**
@@ -84,7 +86,7 @@ sums.stet says what it means to be *a backup of* some tables: it has each table'
 - A repeated update is ignored, and so is never applied twice. The next update in order is accepted, unless it follows a hash other than the backup's or names a slot that its table doesn't have. No other is applied. An update that's ignored or refused changes nothing.
 - An update is refused as `:diverged` just when it's next and follows another hash, or has the latest number and another hash. One from an unknown table gets another refusal, and one that's numbered past its table's rebuild is `:superseded`.
 
-**Both together.** proved.stet has a cell that makes the real calls, and delivers each update to both backups. After any run of changes and losses of two parts, nothing has been refused, and each table holds just what was put in it.
+**Both together.** proved.stet has a cell that makes the real calls, and delivers each update to both backups. After any run of changes and losses of two parts, nothing has been refused, and each table holds just what was put in it. That includes a recovery that's only partly installed before the next one.
 
 **Work**
 - Applying an update takes at most two multiply-and-adds of a value.
@@ -102,7 +104,7 @@ sums.stet says what it means to be *a backup of* some tables: it has each table'
 
 ## What's only tested
 - **That different changes get different hashes, and the same changes the same.** tests/digests.tests changes each bit of a value and each byte of a key. tests/logged.tests restarts tables at random, and compares every answer with a model that keeps whole logs.
-- **That no acknowledged update is lost** on a network that loses, repeats and reorders updates, when they're sent as described above.
+- **That no acknowledged update is lost** on a network that loses, repeats and reorders updates, when they're sent as described above, even if installing a recovery is cut short several times running.
 - **The bytes of updates, tables and backups.** tests/formats.tests pins them and the hash's value, so that builds keep agreeing with each other and with what's been saved.
 - Which reason a refused recovery gives, and the `:unknown_table`, `:out_of_order` and `:damaged` of a refused update.
 - **That an update takes no longer in a large table,** apart from the occasional growth of a List or a Map. test/work.stet times each kind of change, on the table and both backups, with 10 to 100,000 keys.

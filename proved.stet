@@ -94,6 +94,7 @@ pub fn Cell.recover_in_two_tries(
 
   old_backups = copy backups
   fusion.recover(edit tables, edit backups)
+  spec recovered = tables
   for backup in old_backups {
     at = if backup.parity == :plain { 0 } else { 1 }
     if not is_reached[at] { backups[at] = backup }
@@ -101,6 +102,8 @@ pub fn Cell.recover_in_two_tries(
 
   lose(edit tables, edit backups, lost_next[0])
   lose(edit tables, edit backups, lost_next[1])
+  prove fusion.are_survivors_of(tables, backups, recovered)
+
   fusion.recover(edit tables, edit backups)
   self = Cell { tables, backups }
 }

@@ -7,7 +7,8 @@ pub type RecoveryRefused =
   | too_many_lost
   // A table or a backup was given twice, or they're from cells of different sizes.
   | not_one_cell
-  // The survivors haven't all seen the same updates from this controller.
+  // The survivors haven't all seen the same updates from this controller, or its table is one that
+  // a recovery has since replaced.
   | disagreement(Controller)
   // The survivors have seen the same updates, but their keys or values don't fit together.
   | damaged
@@ -27,7 +28,7 @@ RecoveryRefused is Shown {
 // Afterward `tables[i]` is controller i's, and `backups` has the plain one and then the weighted.
 //
 // The surviving backups change too: they learn to refuse late updates from the lost tables. So if
-// you passed copies, put these in place of the originals.
+// you passed copies, put these in place of the originals. If that's cut short, recover again.
 pub fn recover<K: Key + Copy + Owned, n>(
   edit tables: List<Table<K, n>>,
   edit backups: List<Backup<K, n>>,
@@ -53,17 +54,20 @@ pub fn recover<K: Key + Copy + Owned, n>(
     every each in tables { each.is_kept_or_rebuilt(old tables, old backups) }
   }
 
+  // The backups that it was given still protect the cell, in case the new ones aren't installed.
+  claim if succeeds {
+    every backup in old backups { backup.protects(tables) }
+  }
+
   // Both backups, even a new one, remember what each surviving backup did.
   claim every before in old backups {
     every after in backups {
       every update: Update<K, n> {
-        if succeeds { after.remembers(before, update, old tables) }
+        if succeeds { after.remembers(before, update, tables) }
       }
     }
   } by {
-    if succeeds {
-      recovery_remembers(before, after, update, old tables, old backups, tables)
-    }
+    if succeeds { recovery_remembers(before, after, update, tables) }
   }
 
   prove every cell: List<Table<K, n>> {
@@ -81,8 +85,8 @@ pub fn recover<K: Key + Copy + Owned, n>(
   sort_tables(edit tables)
 
   for at, edit backup in backups {
-    backup.note_rebuilds(lost)
-    proof is_backup_again((old backups)[at], backup, lost, found, tables)
+    backup.note_rebuilds(tables)
+    proof is_backup_again((old backups)[at], backup, found, tables)
   }
 
   complete_backups(edit backups, tables)
@@ -100,7 +104,7 @@ pub spec fn are_survivors_of<K: Key + Copy + Owned, n>(
     and (every each in tables {
       each.controller < cell.size and identical(each, cell[each.controller])
     })
-    and (every backup in backups { backup.is_backup_of(cell) })
+    and (every backup in backups { backup.protects(cell) })
     and have_different_controllers(tables)
     and have_different_parities(backups)
     and tables.size + backups.size >= cell.size
@@ -117,34 +121,35 @@ pub spec fn are_backups_of<K: Key + Copy + Owned, n>(
     and every backup in backups { backup.is_backup_of(tables) }
 }
 
-// A table that survived is as it was. A lost one has the backups' history, with one more rebuild.
+// A table that survived is as it was. A lost one has the backups' history, with one more rebuild
+// than any of them knew of.
 spec fn Table.is_kept_or_rebuilt(self, survivors: [Table<K, n>], backups: [Backup<K, n>]) -> Bool {
   if any each in survivors { each.controller == @controller } {
     return any each in survivors { identical(each, self) }
   }
 
-  every backup in backups {
+  (every backup in backups {
     @controller < backup.indexes.size
-      and @history.is_rebuild_of(backup.indexes[@controller].history)
-  }
+      and backup.indexes[@controller].history.rebuilt_at.size < @history.rebuilt_at.size
+  }) and any backup in backups { @history.is_rebuild_of(backup.indexes[@controller].history) }
 }
 
-// A repeat is still a repeat, and what was superseded still is. Any other update that a lost table
-// may have made is superseded now, and those of the table that took its place aren't.
+// A repeat is still a repeat, and what was superseded still is. Any other update from a table that
+// has been replaced is superseded now, and those of the cell's own tables aren't.
 spec fn Backup.remembers(
   self,
   before: Backup<K, n>,
   update: Update<K, n>,
-  survivors: [Table<K, n>],
+  cell: [Table<K, n>],
 ) -> Bool {
   history = before.indexes.get(update.controller)?.history else return true
-  if update.generation > history.rebuilt_at.size { return not @supersedes(update) }
-  is_late = (every each in survivors { each.controller != update.controller })
-    and update.nonce == history.nonce
-    and update.generation == history.rebuilt_at.size
+  current = cell.get(update.controller)?.history else return false
+  is_late = update.nonce == history.nonce
+    and update.generation < current.rebuilt_at.size
     and update.number > history.count
-  @counts_as_repeat(update) == before.counts_as_repeat(update)
-    and @supersedes(update) == (before.supersedes(update) or is_late)
+  @supersedes(update) == (before.supersedes(update) or is_late)
+    and (update.generation > history.rebuilt_at.size
+      or @counts_as_repeat(update) == before.counts_as_repeat(update))
 }
 
 spec fn History.is_rebuild_of(self, before: History) -> Bool {
@@ -187,14 +192,12 @@ fn History.after_rebuild(self) -> History {
   History { ..self, rebuilt_at: @rebuilt_at + [@count] }
 }
 
-fn Backup.note_rebuilds(edit self, lost: [Controller]) {
-  proved require lost.all_distinct(controller => controller),
-    every controller in lost { controller < @indexes.size }
-  claim @has_noted(old self, lost)
+// Brings the backup's histories up to the tables', which have the same updates.
+fn Backup.note_rebuilds(edit self, tables: [Table<K, n>]) {
+  proved require tables.size == @indexes.size
+  claim @has_noted(old self, tables)
 
-  for controller in lost {
-    @indexes[controller].history = @indexes[controller].history.after_rebuild()
-  }
+  for at, each in tables { @indexes[at].history = each.history }
 }
 
 // Lists the controllers that have no table. There has to be a backup left for each of them.
@@ -257,27 +260,64 @@ spec fn is_solvable<K: Key + Copy + Owned, n>(
 // to agree with each backup, and the backups with each other, on the lost tables too.
 fn check_histories<K: Key + Copy + Owned, n>(tables: [Table<K, n>], backups: [Backup<K, n>])
     fails RecoveryRefused {
+  proved require backups.size <= 2,
+    every backup in backups {
+      backup.indexes.size == backups[0].indexes.size
+        and every each in tables { each.controller < backup.indexes.size }
+    }
+
   claim succeeds == all_agree(tables, backups)
 
   for backup in backups {
     for each in tables {
-      if backup.history(each.controller) != each.history { fail :disagreement(each.controller) }
+      history = backup.indexes[each.controller].history
+      if not history.leads_to(each.history) { fail :disagreement(each.controller) }
     }
 
-    for controller, index in backups[0].indexes {
-      if backup.history(controller) != index.history { fail :disagreement(controller) }
+    for controller, index in backup.indexes {
+      latest = latest_history(backups, controller)
+      if not index.history.leads_to(latest) { fail :disagreement(controller) }
     }
   }
 }
 
+// A recovery may not have been installed everywhere, and a backup that it didn't reach has missed a
+// rebuild. That changed no key or value, so the backup is as good as any, until the table changes.
+fn History.leads_to(self, later: History) -> Bool {
+  claim result == @lacks_only_rebuilds_of(later)
+
+  var caught_up = copy self
+  caught_up.rebuilt_at.grow_to(later.rebuilt_at.size, @count)
+  caught_up == later
+}
+
+// A controller's history, from the backup that knows of the most rebuilds.
+fn latest_history<K: Key + Copy + Owned, n>(
+  backups: [Backup<K, n>],
+  controller: Controller,
+) -> read History {
+  proved require backups.size > 0, every backup in backups { controller < backup.indexes.size }
+
+  first = backups[0].indexes[controller].history
+  last = backups[backups.size - 1].indexes[controller].history
+  if last.rebuilt_at.size > first.rebuilt_at.size { last } else { first }
+}
+
+// All have the same updates, and a backup lacks at most the latest rebuilds of a table.
 spec fn all_agree<K: Key + Copy + Owned, n>(
   tables: [Table<K, n>],
   backups: [Backup<K, n>],
 ) -> Bool {
   every backup in backups {
-    (every each in tables { backup.history(each.controller) == each.history })
-      and every controller, index in backups[0].indexes {
-        backup.history(controller) == index.history
+    (every each in tables {
+      each.controller < backup.indexes.size
+        and backup.indexes[each.controller].history.lacks_only_rebuilds_of(each.history)
+    })
+      and every other in backups {
+        other.indexes.size == backup.indexes.size and every controller, index in other.indexes {
+          index.history.lacks_only_rebuilds_of(backup.indexes[controller].history)
+            or backup.indexes[controller].history.lacks_only_rebuilds_of(index.history)
+        }
       }
   }
 }
@@ -336,7 +376,8 @@ fn rebuild_tables<K: Key + Copy + Owned, n>(
     if remainders.any(sums => sums.size < index.keys.size) { fail :damaged }
     entries = solve_entries(index.keys, remainders, factors)
     controller_count = backups[0].indexes.size
-    solved = Table { controller, controller_count, history: index.history.after_rebuild(), entries }
+    history = latest_history(backups, controller).after_rebuild()
+    solved = Table { controller, controller_count, history, entries }
     prove every cell: List<Table<K, n>> {
       if are_survivors_of(tables, backups, cell) {
         is_solution(cell, tables + rebuilt + [solved], lost[at + 1..], backups)

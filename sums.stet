@@ -8,6 +8,28 @@ pub spec fn Backup.is_backup_of(self, tables: [Table<K, n>]) -> Bool {
   is_whole_cell(tables) and @has_indexes_of(tables) and are_sums(@slots, @parity, tables)
 }
 
+// It's a backup of the tables, except that it may not have heard of their latest rebuilds.
+pub spec fn Backup.protects(self, tables: [Table<K, n>]) -> Bool {
+  is_whole_cell(tables)
+    and @indexes.size == tables.size
+    and (every at, each in tables {
+      @indexes[at].history.lacks_only_rebuilds_of(each.history)
+        and identical(@indexes[at].keys, each.entries.keys())
+    })
+    and are_sums(@slots, @parity, tables)
+}
+
+// `later` has the same updates and rebuilds, and any more rebuilds came after the latest update.
+spec fn History.lacks_only_rebuilds_of(self, later: History) -> Bool {
+  @nonce == later.nonce
+    and @count == later.count
+    and @digest == later.digest
+    and @rebuilt_at.size <= later.rebuilt_at.size
+    and every at, count in later.rebuilt_at {
+      count == if at < @rebuilt_at.size { @rebuilt_at[at] } else { @count }
+    }
+}
+
 // There's one table from each controller, in order.
 pub spec fn is_whole_cell<K: Key + Copy + Owned, n>(tables: [Table<K, n>]) -> Bool {
   tables.size >= 1 and every at, each in tables {

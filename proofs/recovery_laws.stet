@@ -80,7 +80,7 @@ spec fn Backup.adds_up_to(self, tables: [Table<K, n>]) -> Bool {
   (every each in tables { @has_keys_of(each) }) and are_sums(@slots, @parity, tables)
 }
 
-// There's a table for each lost controller, with the first backup's history and one more rebuild.
+// There's a table for each lost controller, with the latest history and one more rebuild.
 spec fn are_rebuilt<K: Key + Copy + Owned, n>(
   rebuilt: [Table<K, n>],
   lost: [Controller],
@@ -88,36 +88,29 @@ spec fn are_rebuilt<K: Key + Copy + Owned, n>(
 ) -> Bool {
   rebuilt.size == lost.size and every at, each in rebuilt {
     backups.size > 0
+      and (every backup in backups { each.controller < backup.indexes.size })
       and each.controller == lost[at]
       and each.controller_count == backups[0].indexes.size
-      and each.history.is_rebuild_of(backups[0].indexes[each.controller].history)
+      and each.history.is_rebuild_of(latest_history(backups, each.controller))
   }
 }
 
-// It's `before`, with a rebuild added to each lost controller's history.
-spec fn Backup.has_noted(self, before: Backup<K, n>, lost: [Controller]) -> Bool {
+// It's `before`, with the tables' histories.
+spec fn Backup.has_noted(self, before: Backup<K, n>, tables: [Table<K, n>]) -> Bool {
   @parity == before.parity
     and identical(@slots, before.slots)
     and @indexes.size == before.indexes.size
+    and @indexes.size == tables.size
     and every at, index in @indexes {
-      identical(index.keys, before.indexes[at].keys)
-        and if lost.any(controller => controller == at) {
-          index.history.is_rebuild_of(before.indexes[at].history)
-        } else {
-          index.history == before.indexes[at].history
-        }
+      identical(index.keys, before.indexes[at].keys) and index.history == tables[at].history
     }
 }
 
-// Its history of each of these tables is that table's, apart from a lost one's latest rebuild.
-spec fn Backup.agrees_with(self, found: [Table<K, n>], lost: [Controller]) -> Bool {
+// Its history of each of these tables is that table's, apart from the latest rebuilds.
+spec fn Backup.agrees_with(self, found: [Table<K, n>]) -> Bool {
   @indexes.size == found.size and every each in found {
     each.controller < @indexes.size
-      and if lost.any(controller => controller == each.controller) {
-        each.history.is_rebuild_of(@indexes[each.controller].history)
-      } else {
-        each.history == @indexes[each.controller].history
-      }
+      and @indexes[each.controller].history.lacks_only_rebuilds_of(each.history)
   }
 }
 
@@ -149,7 +142,7 @@ proof fn make_up_the_cell<K: Key + Copy + Owned, n>(
   require are_one_cell(tables, backups, lost.size + tables.size), lost.size + tables.size >= 1
   require are_missing(lost, tables), all_agree(tables, backups), are_rebuilt(rebuilt, lost, backups)
   claim are_one_each(tables + rebuilt)
-  claim every backup in backups { backup.agrees_with(tables + rebuilt, lost) }
+  claim every backup in backups { backup.agrees_with(tables + rebuilt) }
   claim every each in tables + rebuilt { each.is_kept_or_rebuilt(tables, backups) }
 }
 
@@ -170,17 +163,16 @@ proof fn sorted_tables_are_in_order<K: Key + Copy + Owned, n>(
   }
 }
 
-// A surviving backup that has noted the rebuilds is a backup of the recovered cell.
+// A surviving backup protects the recovered cell, and is a backup of it once it notes the rebuilds.
 proof fn is_backup_again<K: Key + Copy + Owned, n>(
   before: Backup<K, n>,
   after: Backup<K, n>,
-  lost: [Controller],
   found: [Table<K, n>],
   cell: [Table<K, n>],
 ) {
-  require before.adds_up_to(found), before.agrees_with(found, lost), after.has_noted(before, lost)
+  require before.adds_up_to(found), before.agrees_with(found), after.has_noted(before, cell)
   require have_different_controllers(found), are_in_order(cell, found)
-  claim after.is_backup_of(cell)
+  claim before.protects(cell) and after.is_backup_of(cell)
 
   prove every slot in 0..after.slots.size {
     every k in 0..n {
@@ -195,12 +187,8 @@ proof fn recovery_remembers<K: Key + Copy + Owned, n>(
   before: Backup<K, n>,
   after: Backup<K, n>,
   update: Update<K, n>,
-  survivors: [Table<K, n>],
-  backups: [Backup<K, n>],
   cell: [Table<K, n>],
 ) {
-  require any backup in backups { identical(backup, before) }
-  require all_agree(survivors, backups), after.is_backup_of(cell), before.indexes.size == cell.size
-  require every each in cell { each.is_kept_or_rebuilt(survivors, backups) }
-  claim after.remembers(before, update, survivors)
+  require before.protects(cell), after.is_backup_of(cell)
+  claim after.remembers(before, update, cell)
 }

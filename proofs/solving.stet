@@ -18,7 +18,7 @@ spec fn are_from<K: Key + Copy + Owned, n>(tables: [Table<K, n>], cell: [Table<K
   }
 }
 
-// The backups are of the cell, the known tables are from it, and the rest of it is missing.
+// The backups protect the cell, the known tables are from it, and the rest of it is missing.
 spec fn is_solution<K: Key + Copy + Owned, n>(
   cell: [Table<K, n>],
   known: [Table<K, n>],
@@ -33,7 +33,7 @@ spec fn is_solution<K: Key + Copy + Owned, n>(
     and are_from(known, cell)
     and have_different_controllers(known)
     and are_missing(missing, known)
-    and every backup in backups { backup.is_backup_of(cell) }
+    and every backup in backups { backup.protects(cell) }
 }
 
 // The factors give the wanted table a total weight of 1, and any other a total weight of 0.

@@ -1,6 +1,6 @@
 // A recovery's results go to several machines, so installing them can be cut short.
 import fusion { Backup }
-import ./cells { Cell }
+import ./cells { Cell, expect_refusal }
 
 // Returns a cell in which each controller has one key, and that cell with two tables rebuilt.
 fn before_and_after_recovery() -> (Cell, Cell) {
@@ -37,4 +37,23 @@ test "two other tables come back although a recovery's tables were installed bef
   (before, after) = before_and_after_recovery()
   cell = recovered(Cell { tables: after.tables, backups: before.backups }.without([2, 3]), before)
   expect cell.tables[..2] == after.tables[..2]
+}
+
+test "a table that has been replaced is refused, even if just one backup knows it" {
+  var (before, after) = before_and_after_recovery()
+  behind = each(0, 1)
+  after.backups[behind] = before.backups[behind]
+  after.tables[0] = before.tables[0]
+  expect_refusal(after, :disagreement(0))
+}
+
+test "a backup that missed a rebuild is refused once it has applied the lost table's late update" {
+  var (before, after) = before_and_after_recovery()
+  before.put(0, 10, [8; 3])
+
+  // That holds even if the rebuilt table then makes the very same change.
+  if each(true, false) { after.put(0, 10, [8; 3]) }
+  behind = each(0, 1)
+  after.backups[behind] = before.backups[behind]
+  expect_refusal(after.without([0, 1]), :disagreement(0))
 }

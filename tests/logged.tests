@@ -97,41 +97,52 @@ fn LoggedCell.deliver(edit self, sent: Sent, to: Int) {
   }
 }
 
-fn LoggedCell.surviving_logs(self, controller: Int, lost: [Int]) -> List<ChangeLog> {
-  var logs = List<ChangeLog>()
-  if not lost.has(controller) { logs.push(@table_logs[controller]) }
-  for at, held in @backup_logs {
-    if not lost.has(controllers + at) { logs.push_unique(held[controller]) }
+// The log that the survivors agree on, if any. A backup may lack rebuilds that no change followed.
+fn LoggedCell.agreed_log(self, controller: Int, lost: [Int]) -> ChangeLog? {
+  held = [0, 1].filter(at => not lost.has(controllers + at)).map(at => @backup_logs[at][controller])
+  newest = if lost.has(controller) {
+    try held.max_by(log => log.rebuilt_at.size)
+  } else {
+    @table_logs[controller]
   }
 
-  logs
+  var older = copy newest, allowed: List<ChangeLog> = [newest]
+  while older.rebuilt_at.pop() == older.changes.size { allowed.push(older) }
+  if held.all(log => allowed.has(log)) { newest } else { none }
 }
 
-fn LoggedCell.lose_and_recover(edit self, lost: [Int]) {
-  versions = List.filled_by(controllers, controller => @surviving_logs(controller, lost))
+// The backups in `not_installed` are left as they were.
+fn LoggedCell.lose_and_recover(edit self, lost: [Int], not_installed: [Int]) {
+  agreed = List.filled_by(controllers, controller => @agreed_log(controller, lost))
   var left = @cell.without(lost)
   left.recover() catch refusal {
-    expect refusal is :disagreement(controller) and versions[controller].size > 1
+    expect refusal is :disagreement(controller) and agreed[controller] is none
     return
   }
 
-  for controller, logs in versions {
-    expect logs.size == 1
-    var log = logs[0]
+  for controller, agreed_log in agreed {
+    var log = agreed_log else panic("recovery should have been refused")
     expect left.tables[controller].entries == log.contents()
     if lost.has(controller) { log.rebuilt_at.push(log.changes.size) }
     @table_logs[controller] = log
   }
 
-  @backup_logs = [@table_logs, @table_logs]
-  @cell = left
+  @cell.tables = left.tables
+  for at, backup in left.backups {
+    if not_installed.has(at) { continue }
+    @cell.backups[at] = backup
+    @backup_logs[at] = @table_logs
+  }
 }
 
 test "backups and recovery answer as if they had whole logs, however tables go back" (seed: u32) {
   var logged = LoggedCell.new(), rng = random.new(seed)
   for _ in 0..80 {
     match rng.below(10) {
-      0..=1 => logged.lose_and_recover([rng.below(controllers + 2), rng.below(controllers + 2)])
+      0..=1 => {
+        lost = [rng.below(controllers + 2), rng.below(controllers + 2)]
+        logged.lose_and_recover(lost, not_installed: [0, 1].filter(_ => rng.chance(0.2)))
+      }
       2..=3 => if rng.choice(logged.saved.last_items(4)) is some(saved) { logged.restart(saved) }
       4 => if rng.choice(logged.sent) is some(sent) { logged.deliver(sent, rng.below(2)) }
       else => {
