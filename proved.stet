@@ -109,6 +109,11 @@ pub fn Cell.recover_in_two_tries(
 }
 
 fn lose(edit tables: List<Table<Text, 16>>, edit backups: List<Backup<Text, 16>>, part: Size) {
+  // Otherwise the claims on recovering could hold because nothing was lost.
+  claim tables.size == old tables.size - if part < old tables.size { 1 } else { 0 }
+  claim backups.size
+    == old backups.size - if 0 <= part - old tables.size < old backups.size { 1 } else { 0 }
+
   if part < tables.size {
     _ = tables.remove(part)
   } else if part - tables.size < backups.size {
