@@ -1,5 +1,8 @@
 # Notes
 
+## Open questions
+- **Should the package itself notice damaged bytes?** Here it's left to the caller's checksum. With no backup to spare, one flipped bit in a backup or an update can make recovery succeed with a key or a value that nobody stored. A checksum on each update, table and backup would catch that as it's read, but would change the saved bytes (rule 10).
+
 ## What must always hold
 1. Whichever two tables I lose, I get back exactly their acknowledged keys and values. An update is acknowledged once both backups have applied it, and I keep it until then. A backup counts as one of the two losses, but not just because an earlier recovery wasn't installed on it.
 2. A backup never holds more value slots than the largest table.
@@ -14,7 +17,7 @@
 11. My keys have to be ones that `bytes` can write, even in a cell that never saves or sends anything.
 12. I can add the package as README.md says, and build on it, with no step failing. Adding it reports nothing as not proved, whether or not my program imports it yet, and whatever my keys are.
 
-Rules 4, 8 and 9 rest on a hash, and README.md says how rarely it misses.
+Rules 4, 8 and 9 rest on a hash, and README.md says how rarely it misses. Rule 1 rests on README.md's steps for recovering across machines, and for starting from a saved table or backup.
 
 ## Other rules
 - A `put` of the value that a key already has is still an update, and has to be delivered.

@@ -25,7 +25,7 @@ fn main() {
 }
 ```
 
-demo/main.stet is a longer example. A key is any type that a Map accepts and `bytes` can write, so a type of your own needs `is Bytes`. All of a cell's values have the same number of bytes. The package does no input or output. To send an `Update`, a `Table` or a `Backup` to another machine, use `bytes.encode` and `bytes.try_decode`, over a link that has its own checksum.
+demo/main.stet is a longer example. A key is any type that a Map accepts and `bytes` can write, so a type of your own needs `is Bytes`. All of a cell's values have the same number of bytes. The package does no input or output. To send an `Update`, a `Table` or a `Backup` to another machine, use `bytes.encode` and `bytes.try_decode`, over a link that has its own checksum. Saved bytes need one too, since damaged ones may still decode.
 
 | Call | What it does |
 |-|-|
@@ -40,8 +40,8 @@ demo/main.stet is a longer example. A key is any type that a Map accepts and `by
 
 ### Across machines
 1. **Send each update along a chain:** from its controller to one backup, and from there to the other, which acknowledges it. Each sender keeps the update until then, and sends it again as needed. That way, if controllers are lost, the second backup can always catch up with the first.
-2. **Before a recovery,** pause changes, and deliver what the survivors have kept. `:disagreement` names a controller whose updates haven't all arrived or differ among the survivors, or whose table has already been replaced. If only one table is lost, you can instead leave out a backup that lags, and it's rebuilt too.
-3. **After a recovery,** install the rebuilt tables and *both* backups, since those now refuse late updates from the lost tables. Install the backups before a rebuilt table makes a change. If you recovered again from the old backups, they couldn't tell the two rebuilt tables apart, and the second would be like one that started from a saved table.
+2. **Before a recovery,** pause changes, and deliver what the survivors have kept. Then give the backups no more updates until the new ones are installed. A late one from a lost table would be acknowledged, and then overwritten. `:disagreement` names a controller whose updates haven't all arrived or differ among the survivors, or whose table has already been replaced. If only one table is lost, you can instead leave out a backup that lags, and it's rebuilt too.
+3. **After a recovery,** install the rebuilt tables and *both* backups, since those now refuse late updates from the lost tables. A machine that saves its part has to save the new one at once. Install the backups before a rebuilt table makes a change. If you recovered again from the old backups, they couldn't tell the two rebuilt tables apart, and the second would be like one that started from a saved table.
 4. **If installing is cut short,** recover again from what the machines now have. A backup that wasn't reached is still good, as long as no rebuilt table has made a change.
 
 ### Starting from a saved table
@@ -58,6 +58,9 @@ If a table goes back and makes the very same changes again, they're repeats, and
 - **A different update with a still older number may be called `:repeated`,** since backups keep no log. It isn't applied, and a rebuilt table won't have it. So `:repeated` only acknowledges an update if its table was started as above.
 
 These checks compare a 64-bit hash of all of a table's changes, made with XXH64. They miss by chance about once in 2^64 (1.8 × 10^19), for each update since the changes began to differ. The hash guards against accidents, and not against someone who chooses changes to defeat it. It sees a key as `bytes` writes it, so different keys need different bytes.
+
+### Starting from a saved backup
+Treat a saved backup as lost, unless its machine saves it before passing on or acknowledging each update. Recovery can't tell that it's behind on a lost table, unless the other backup is ahead of it, and would give you that table's older contents.
 
 ## Speed
 Measured by bench/main.stet, on one core of a Xeon with AVX-512, where runs vary by up to half. An update's time covers the table and both backups, without encoding. The table hashes just the new value and any new key, and the backups hash nothing.
@@ -113,4 +116,4 @@ sums.stet says what it means to be *a backup of* some tables: it has each table'
 - The optimized build, with its real vector instructions. test/largest.stet loses every pair in a cell of 255.
 
 ## What's checked at run time
-Each recovery checks that the tables add up to the surviving backups. With a backup to spare, that catches a damaged one. With none to spare, damaged values can go unnoticed.
+Each recovery checks that the tables add up to the surviving backups. With a backup to spare, that catches a damaged one. With none to spare, damaged keys and values can go unnoticed. So can a table's damaged value once a removal has moved it, even with a backup to spare.
