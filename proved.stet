@@ -96,6 +96,10 @@ pub fn Cell.recover_in_two_tries(
   fusion.recover(edit tables, edit backups)
   spec recovered = tables
   for backup in old_backups {
+    // Old or new, both backups protect the recovered tables.
+    invariant backups.size == 2 and backups[0].parity == :plain and backups[1].parity == :weighted
+    invariant every each in backups { each.protects(recovered) }
+
     at = if backup.parity == :plain { 0 } else { 1 }
     if not is_reached[at] { backups[at] = backup }
   }

@@ -360,6 +360,8 @@ fn rebuild_tables<K: Key + Copy + Owned, n>(
   for at, controller in lost {
     // Only the tables that are still to be rebuilt are left in the remainders.
     invariant are_remainders(remainders, backups, tables + rebuilt)
+
+    // The lost controllers so far have their tables and histories.
     invariant are_rebuilt(rebuilt, lost[..at], backups)
 
     // Each table that's been rebuilt is the cell's own.
@@ -420,7 +422,6 @@ fn take_out<K: Key + Copy + Owned, n>(
   }
 
   for at, backup in backups {
-    invariant every left in at..backups.size { remainders[left] == (old remainders)[left] }
     invariant every done in 0..at {
       every taken: List<Table<K, n>> {
         if backups[done].leaves((old remainders)[done], taken) {

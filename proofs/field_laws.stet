@@ -50,7 +50,6 @@ pub proof fn eliminates(f: u8, g: u8, a: u8, b: u8, c: u8, d: u8, x: u8, y: u8) 
   associates(f, a, x)
   distributes(x, product(f, a), product(g, c))
   commutes(x, product(f, a))
-  commutes(x, product(g, c))
   identities(x)
   cancelled = product(product(f, b), y)
 
