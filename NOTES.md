@@ -1,7 +1,7 @@
 # Notes
 
 ## Open questions
-- **Should the package itself notice damaged bytes?** Here it's left to the caller's checksum. With no backup to spare, one flipped bit in a backup or an update can make recovery succeed with a key or a value that nobody stored. A checksum on each update, table and backup would catch that as it's read, but would change the saved bytes (rule 10).
+- **Should the package itself notice damaged bytes?** Here it's left to the caller's checksum. One flipped bit in an update, or in a backup when there's none to spare, can make recovery succeed with a key or a value that nobody stored. A checksum on each update, table and backup would catch that as it's read, but would change the saved bytes (rule 10).
 
 ## What must always hold
 1. Whichever two tables I lose, I get back exactly their acknowledged keys and values. An update is acknowledged once both backups have applied it, and I keep it until then. A backup counts as one of the two losses, but not just because an earlier recovery wasn't installed on it.

@@ -116,4 +116,4 @@ sums.stet says what it means to be *a backup of* some tables: it has each table'
 - The optimized build, with its real vector instructions. test/largest.stet loses every pair in a cell of 255.
 
 ## What's checked at run time
-Each recovery checks that the tables add up to the surviving backups. With a backup to spare, that catches a damaged one. With none to spare, damaged keys and values can go unnoticed. So can a table's damaged value once a removal has moved it, even with a backup to spare.
+Each recovery checks that the tables add up to the surviving backups. With a backup to spare, that catches a damaged one. With none to spare, damaged keys and values can go unnoticed. So can damage that reached both backups, from an update or from the table that made it.
