@@ -1,21 +1,25 @@
 # Notes
 
 ## Open questions
-- **Should the package itself notice damaged bytes?** Here it's left to the caller's checksum. One flipped bit in an update, or in a backup when there's none to spare, can make recovery succeed with a key or a value that nobody stored. A checksum on each update, table and backup would catch that as it's read, but would change the saved bytes (rule 10).
+- **Is it all right that beginning a stepwise recovery also takes the cell's size?** The ticket gives it only the copies and the lost controllers. With both backups lost, those don't say which tables are awaited, so here the caller always gives the size.
 
 ## What must always hold
 1. Whichever two tables I lose, I get back exactly their acknowledged keys and values. An update is acknowledged once both backups have applied it, and I keep it until then. A backup counts as one of the two losses, but not just because an earlier recovery wasn't installed on it.
 2. A backup never holds more value slots than the largest table.
-3. Delivering an update again changes nothing, and it's called a repeat however late it comes.
+3. Delivering an update or a notice again changes nothing, and it's called a repeat however late it comes.
 4. Recovery refuses survivors that haven't seen the same updates, even with equal counts and no backup to spare, and doesn't hand me a wrong table.
-5. An update or a recovery that's refused changes nothing.
+5. An update, a recovery, a step of one or a notice that's refused changes nothing.
 6. An update costs a backup the same parity work, and its table the same hashing, however large the tables are. A backup doesn't grow with the number of updates.
-7. Once a recovery's backups are installed, a late update from a table that I've lost can't spoil the one that took its place. I install them before a rebuilt table makes a change.
+7. Once a recovery's backups are installed, or the surviving ones have accepted its notice, a late update from a table that I've lost can't spoil the one that took its place. I see to that before a rebuilt table makes a change.
 8. Restarting from a saved table never makes recovery hand me contents that the table never had.
 9. A backup never applies an update that follows changes other than the ones it has.
-10. Updates, tables and backups that one build saved or sent mean the same to the next, and the same changes get the same hash.
+10. Updates, tables, backups, stepwise recoveries and notices that one build saved or sent mean the same to the next, and the same changes get the same hash.
 11. My keys have to be ones that `bytes` can write, even in a cell that never saves or sends anything.
 12. I can add the package as README.md says, and build on it, with no step failing. Adding it reports nothing as not proved, whether or not my program imports it yet, and whatever my keys are.
+13. Until it finishes, a stepwise recovery holds at most twice as many value slots as the largest table it has known of, however many controllers or updates there are.
+14. If I follow README.md's steps for a stepwise recovery, no acknowledged update is lost, however changes and deliveries fall between them, even if I abandon it and begin again.
+15. If nothing changes meanwhile, a stepwise recovery leaves me exactly the tables and backups that `recover` gives.
+16. Checksums are my job, on all the bytes that I save or send. The package adds none, and damaged bytes may still decode.
 
 Rules 4, 8 and 9 rest on a hash, and README.md says how rarely it misses. Rule 1 rests on README.md's steps for recovering across machines, and for starting from a saved table or backup.
 
@@ -28,3 +32,10 @@ Rules 4, 8 and 9 rest on a hash, and README.md says how rarely it misses. Rule 1
 - Recovery refuses a table that either backup knows to have been replaced, even if it has all the same updates.
 - Recovery with nothing lost succeeds if the survivors agree. It only puts them in order, and tells a backup of any rebuilds that it missed.
 - With both backups lost, there's nothing to check the tables against, so they're backed up as they are.
+- Beginning a stepwise recovery is refused as `:not_one_cell` if a lost controller is named twice or isn't in the cell. Copies from two cells of the same size are only refused later, as a `:disagreement`.
+- A table that's handed in with the copies' history but other keys is refused at once, as `:damaged`.
+- If one copy finds a gap before an update and the other refuses it for another reason, the recovery gives that other reason, since filling the gap wouldn't help. If they have two other reasons, it gives the plain copy's.
+- Finishing doesn't use a recovery up. It can take a lost table's late update, and finish again.
+- A notice with nothing to teach a backup is a repeat even the first time, as when only the other backup was lost.
+- A backup also refuses a new notice if it knows the rebuilt table to have been replaced, or if it missed a survivor's earlier rebuild and has since applied a late update from the table that was lost then.
+- A notice whose rebuilds a backup has at the same counts, but after different changes, is refused only until the rebuilt table's next update. After that it's called a repeat, since backups keep no log.
