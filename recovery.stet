@@ -356,18 +356,50 @@ fn rebuild_tables<K: Key + Copy + Owned, n>(
     take_out(edit remainders, backups, each)
   }
 
+  prove every cell: List<Table<K, n>> {
+    if are_survivors_of(tables, backups, cell) { are_shares_of(remainders, backups, cell, lost) }
+  } by {
+    survivors_leave_the_lost(cell, tables, lost, backups, remainders)
+  }
+
+  solve_tables(lost, backups, edit remainders)
+}
+
+// Rebuilds the lost tables from what's left of each backup's slots once every survivor has been
+// taken out. Only the backups' keys and histories are read.
+fn solve_tables<K: Key + Copy + Owned, n>(
+  lost: [Controller],
+  backups: [Backup<K, n>],
+  edit remainders: [List<[u8; n]>],
+) -> List<Table<K, n>> fails RecoveryRefused {
+  proved require is_solvable(lost, [], backups), have_same_sizes(remainders, backups)
+  claim every cell: List<Table<K, n>> {
+    if are_shares_of(old remainders, backups, cell, lost) { succeeds and are_from(result, cell) }
+  }
+
+  claim if succeeds { are_rebuilt(result, lost, backups) } else { fails :damaged }
+  claim every known: List<Table<K, n>> {
+    if succeeds and are_remainders(old remainders, backups, known) {
+      every backup in backups { backup.adds_up_to(known + result) }
+    }
+  }
+
   var rebuilt = List<Table<K, n>>()
   for at, controller in lost {
     // Only the tables that are still to be rebuilt are left in the remainders.
-    invariant are_remainders(remainders, backups, tables + rebuilt)
+    invariant every known: List<Table<K, n>> {
+      if are_remainders(old remainders, backups, known) {
+        are_remainders(remainders, backups, known + rebuilt)
+      }
+    }
 
     // The lost controllers so far have their tables and histories.
-    invariant are_rebuilt(rebuilt, lost[..at], backups)
+    invariant are_rebuilt(rebuilt, lost[..at], backups) and have_same_sizes(remainders, backups)
 
     // Each table that's been rebuilt is the cell's own.
     invariant every cell: List<Table<K, n>> {
-      if are_survivors_of(tables, backups, cell) {
-        is_solution(cell, tables + rebuilt, lost[at..], backups)
+      if are_shares_of(old remainders, backups, cell, lost) {
+        are_from(rebuilt, cell) and are_shares_of(remainders, backups, cell, lost[at..])
       }
     }
 
@@ -381,29 +413,51 @@ fn rebuild_tables<K: Key + Copy + Owned, n>(
     history = latest_history(backups, controller).after_rebuild()
     solved = Table { controller, controller_count, history, entries }
     prove every cell: List<Table<K, n>> {
-      if are_survivors_of(tables, backups, cell) {
-        is_solution(cell, tables + rebuilt + [solved], lost[at + 1..], backups)
-          and every backup in backups { backup.has_keys_of(solved) }
+      if are_shares_of(remainders, backups, cell, lost[at..]) {
+        are_from([solved], cell) and every backup in backups { backup.has_keys_of(solved) }
       }
     } by {
-      solves_next_table(cell, tables + rebuilt, lost[at..], backups, remainders, factors, solved)
+      solves_next_table(cell, lost[at..], backups, remainders, factors, solved)
     }
 
+    spec before = remainders
     take_out(edit remainders, backups, solved)
+    prove every cell: List<Table<K, n>> {
+      if are_shares_of(before, backups, cell, lost[at..]) {
+        are_shares_of(remainders, backups, cell, lost[at + 1..])
+      }
+    } by {
+      one_share_fewer(cell, lost[at..], backups, before, remainders, solved)
+    }
+
+    prove every known: List<Table<K, n>> {
+      if are_remainders(old remainders, backups, known) {
+        are_remainders(remainders, backups, known + (rebuilt + [solved]))
+      }
+    } by {
+      now_known = known + (rebuilt + [solved])
+      one_more_is_known(backups, before, remainders, known + rebuilt, solved, now_known)
+    }
+
     rebuilt.push(solved)
   }
 
   prove every cell: List<Table<K, n>> {
-    if are_survivors_of(tables, backups, cell) {
-      are_zeros(remainders) and are_from(tables + rebuilt, cell)
-    }
+    if are_shares_of(old remainders, backups, cell, lost) { are_zeros(remainders) }
   } by {
-    solution_leaves_nothing(cell, tables + rebuilt, lost[lost.size..], backups, remainders)
+    no_shares_are_zeros(cell, lost[lost.size..], backups, remainders)
   }
 
   // Every table has now been taken out, so anything that's left is damage.
   if remainders.any(sums => sums.any(sum => sum != [0; n])) { fail :damaged }
-  proof nothing_remains(remainders, backups, tables + rebuilt)
+  prove every known: List<Table<K, n>> {
+    if are_remainders(old remainders, backups, known) {
+      every backup in backups { backup.adds_up_to(known + rebuilt) }
+    }
+  } by {
+    nothing_remains(remainders, backups, known + rebuilt)
+  }
+
   rebuilt
 }
 
@@ -415,27 +469,23 @@ fn take_out<K: Key + Copy + Owned, n>(
   proved require have_same_sizes(remainders, backups)
   proved require every backup in backups { known.controller < backup.indexes.size }
   claim succeeds == every backup in backups { backup.has_keys_of(known) }
+  claim if succeeds { have_lost_share(remainders, old remainders, backups, known) }
+  claim fails == (fails :damaged)
   claim every taken: List<Table<K, n>> {
     if succeeds and are_remainders(old remainders, backups, taken) {
       are_remainders(remainders, backups, taken + [known])
     }
+  } by {
+    one_more_is_known(backups, old remainders, remainders, taken, known, taken + [known])
   }
 
   for at, backup in backups {
     invariant every done in 0..at {
-      every taken: List<Table<K, n>> {
-        if backups[done].leaves((old remainders)[done], taken) {
-          backups[done].leaves(remainders[done], taken + [known])
-        }
-      }
+      differ_by_share(remainders[done], (old remainders)[done], backups[done].parity, known)
     }
 
     if backup.indexes[known.controller].keys != known.entries.keys() { fail :damaged }
-    spec before = remainders[at]
     add_table(edit remainders[at], backup.parity, known)
-    prove every taken: List<Table<K, n>> {
-      if backup.leaves(before, taken) { backup.leaves(remainders[at], taken + [known]) }
-    }
   }
 }
 

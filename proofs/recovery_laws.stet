@@ -114,6 +114,31 @@ spec fn Backup.agrees_with(self, found: [Table<K, n>]) -> Bool {
   }
 }
 
+proof fn one_more_is_known<K: Key + Copy + Owned, n>(
+  backups: [Backup<K, n>],
+  before: [List<[u8; n]>],
+  after: [List<[u8; n]>],
+  earlier: [Table<K, n>],
+  more: Table<K, n>,
+  known: [Table<K, n>],
+) {
+  require are_remainders(before, backups, earlier), have_lost_share(after, before, backups, more)
+  require identical(known, earlier + [more]), every backup in backups { backup.has_keys_of(more) }
+  claim are_remainders(after, backups, known)
+
+  prove every at, backup in backups { backup.leaves(after[at], known) } by {
+    unfold backup.leaves(before[at], earlier)
+    prove differ_by_share(after[at], before[at], backup.parity, more)
+    prove every slot in 0..after[at].size {
+      every k in 0..n {
+        after[at][slot][k] == backup.slots[slot][k] ^ weighted_sum(backup.parity, known, slot, k)
+      }
+    } by {
+      sum_with_one_more(backup.parity, earlier, more, slot, k)
+    }
+  }
+}
+
 proof fn nothing_remains<K: Key + Copy + Owned, n>(
   remainders: [List<[u8; n]>],
   backups: [Backup<K, n>],

@@ -36,6 +36,57 @@ spec fn is_solution<K: Key + Copy + Owned, n>(
     and every backup in backups { backup.protects(cell) }
 }
 
+// All that's left in the remainders is the missing tables' values, and the backups have their keys.
+spec fn are_shares_of<K: Key + Copy + Owned, n>(
+  remainders: [List<[u8; n]>],
+  backups: [Backup<K, n>],
+  cell: [Table<K, n>],
+  missing: [Controller],
+) -> Bool {
+  opaque
+
+  is_whole_cell(cell)
+    and missing.size <= backups.size <= 2
+    and have_same_sizes(remainders, backups)
+    and (every controller in missing {
+      controller < cell.size and every backup in backups { backup.has_keys_of(cell[controller]) }
+    })
+    and every at, backup in backups {
+      every slot in 0..remainders[at].size {
+        every k in 0..n {
+          remainders[at][slot][k]
+            == share_of(cell, missing.get(0), backup.parity, slot, k)
+              ^ share_of(cell, missing.get(1), backup.parity, slot, k)
+        }
+      }
+    }
+}
+
+// The table's values have been added to the sums, or taken out of them.
+spec fn differ_by_share<K: Key + Copy + Owned, n>(
+  after: [[u8; n]],
+  before: [[u8; n]],
+  parity: Parity,
+  source: Table<K, n>,
+) -> Bool {
+  after.size == before.size and every slot in 0..after.size {
+    every k in 0..n {
+      after[slot][k] == before[slot][k] ^ source.share(parity, slot, k)
+    }
+  }
+}
+
+spec fn have_lost_share<K: Key + Copy + Owned, n>(
+  after: [List<[u8; n]>],
+  before: [List<[u8; n]>],
+  backups: [Backup<K, n>],
+  known: Table<K, n>,
+) -> Bool {
+  after.size == backups.size
+    and before.size == backups.size
+    and every at, backup in backups { differ_by_share(after[at], before[at], backup.parity, known) }
+}
+
 // The factors give the wanted table a total weight of 1, and any other a total weight of 0.
 spec fn isolates(
   factors: [u8],
@@ -135,6 +186,30 @@ proof fn remainder_is_missing<K: Key + Copy + Owned, n>(
   prove sums[slot][k] == weighted_sum(parity, cell, slot, k) ^ taken
 }
 
+proof fn survivors_leave_the_lost<K: Key + Copy + Owned, n>(
+  cell: [Table<K, n>],
+  known: [Table<K, n>],
+  missing: [Controller],
+  backups: [Backup<K, n>],
+  remainders: [List<[u8; n]>],
+) {
+  require is_solution(cell, known, missing, backups), are_remainders(remainders, backups, known)
+  claim are_shares_of(remainders, backups, cell, missing)
+
+  unfold is_solution(cell, known, missing, backups)
+  prove every at, backup in backups {
+    every slot in 0..remainders[at].size {
+      every k in 0..n {
+        remainders[at][slot][k]
+          == share_of(cell, missing.get(0), backup.parity, slot, k)
+            ^ share_of(cell, missing.get(1), backup.parity, slot, k)
+      }
+    }
+  } by {
+    remainder_is_missing(cell, known, missing, backups, at, remainders[at], slot, k)
+  }
+}
+
 spec fn share_of<K: Key + Copy + Owned, n>(
   cell: [Table<K, n>],
   controller: Controller?,
@@ -161,7 +236,6 @@ proof fn same_tables_have_same_sum<K: Key + Copy + Owned, n>(
 // Combining the remainders by the factors gives a byte of the first table that's missing.
 proof fn solves_one_byte<K: Key + Copy + Owned, n>(
   cell: [Table<K, n>],
-  known: [Table<K, n>],
   missing: [Controller],
   backups: [Backup<K, n>],
   remainders: [List<[u8; n]>],
@@ -169,9 +243,7 @@ proof fn solves_one_byte<K: Key + Copy + Owned, n>(
   slot: Int,
   k: Int,
 ) {
-  require is_solution(cell, known, missing, backups),
-    are_remainders(remainders, backups, known),
-    missing.size > 0
+  require are_shares_of(remainders, backups, cell, missing), missing.size > 0
   require isolates(factors, backups.map(backup => backup.parity), missing[0], missing.get(1))
   require missing[0] < cell.size,
     0 <= k < n,
@@ -179,10 +251,9 @@ proof fn solves_one_byte<K: Key + Copy + Owned, n>(
     every sums in remainders { slot < sums.size }
   claim combination(remainders, factors, factors.size, slot, k) == cell[missing[0]].byte_at(slot, k)
 
-  unfold is_solution(cell, known, missing, backups)
+  unfold are_shares_of(remainders, backups, cell, missing)
   x = cell[missing[0]].byte_at(slot, k)
   a = backups[0].parity.weight(missing[0])
-  remainder_is_missing(cell, known, missing, backups, 0, remainders[0], slot, k)
   prove combination(remainders, factors, 1, slot, k)
     == field.product(factors[0], remainders[0][slot][k])
   if missing.size == 1 {
@@ -194,24 +265,22 @@ proof fn solves_one_byte<K: Key + Copy + Owned, n>(
     b = backups[0].parity.weight(missing[1])
     c = backups[1].parity.weight(missing[0])
     d = backups[1].parity.weight(missing[1])
-    remainder_is_missing(cell, known, missing, backups, 1, remainders[1], slot, k)
     prove remainders[0][slot][k] == field.product(a, x) ^ field.product(b, y)
     prove remainders[1][slot][k] == field.product(c, x) ^ field.product(d, y)
     field.eliminates(factors[0], factors[1], a, b, c, d, x, y)
   }
 }
 
-// So the table that's solved is the cell's own, and one fewer is missing.
+// So the table that's solved is the cell's own.
 proof fn solves_next_table<K: Key + Copy + Owned, n>(
   cell: [Table<K, n>],
-  known: [Table<K, n>],
   missing: [Controller],
   backups: [Backup<K, n>],
   remainders: [List<[u8; n]>],
   factors: [u8],
   solved: Table<K, n>,
 ) {
-  require is_solution(cell, known, missing, backups), are_remainders(remainders, backups, known)
+  require are_shares_of(remainders, backups, cell, missing)
   require missing.size > 0,
     solved.controller == missing[0],
     backups.size > 0,
@@ -221,9 +290,10 @@ proof fn solves_next_table<K: Key + Copy + Owned, n>(
     are_solved(solved.entries, backups[0].indexes[missing[0]].keys, remainders, factors)
   }
 
-  claim is_solution(cell, known + [solved], missing[1..], backups)
+  claim are_from([solved], cell)
   claim every backup in backups { backup.has_keys_of(solved) }
 
+  unfold are_shares_of(remainders, backups, cell, missing)
   original = cell[missing[0]]
   keys = backups[0].indexes[missing[0]].keys
   prove identical(keys, original.entries.keys())
@@ -233,27 +303,51 @@ proof fn solves_next_table<K: Key + Copy + Owned, n>(
       solved.entries.entry_list()[slot].value[k] == original.entries.entry_list()[slot].value[k]
     }
   } by {
-    solves_one_byte(cell, known, missing, backups, remainders, factors, slot, k)
+    solves_one_byte(cell, missing, backups, remainders, factors, slot, k)
   }
 }
 
-proof fn solution_leaves_nothing<K: Key + Copy + Owned, n>(
+// Once that table has been taken out, one fewer is missing.
+proof fn one_share_fewer<K: Key + Copy + Owned, n>(
   cell: [Table<K, n>],
-  known: [Table<K, n>],
+  missing: [Controller],
+  backups: [Backup<K, n>],
+  before: [List<[u8; n]>],
+  after: [List<[u8; n]>],
+  solved: Table<K, n>,
+) {
+  require are_shares_of(before, backups, cell, missing),
+    have_lost_share(after, before, backups, solved)
+  require missing.size > 0, solved.controller == missing[0], are_from([solved], cell)
+  claim are_shares_of(after, backups, cell, missing[1..])
+
+  unfold are_shares_of(before, backups, cell, missing)
+  prove solved.holds_same_as(cell[missing[0]])
+  prove every at, backup in backups {
+    every slot in 0..after[at].size {
+      every k in 0..n {
+        after[at][slot][k] == share_of(cell, missing.get(1), backup.parity, slot, k)
+      }
+    }
+  } by {
+    prove solved.share(backup.parity, slot, k)
+      == share_of(cell, missing.get(0), backup.parity, slot, k)
+  }
+}
+
+proof fn no_shares_are_zeros<K: Key + Copy + Owned, n>(
+  cell: [Table<K, n>],
   missing: [Controller],
   backups: [Backup<K, n>],
   remainders: [List<[u8; n]>],
 ) {
-  require is_solution(cell, known, missing, backups),
-    missing.size == 0,
-    are_remainders(remainders, backups, known)
-  claim are_zeros(remainders) and are_from(known, cell)
+  require are_shares_of(remainders, backups, cell, missing), missing.size == 0
+  claim are_zeros(remainders)
 
+  unfold are_shares_of(remainders, backups, cell, missing)
   prove every at in 0..remainders.size {
     every slot in 0..remainders[at].size {
       every k in 0..n { remainders[at][slot][k] == 0 }
     }
-  } by {
-    remainder_is_missing(cell, known, missing, backups, at, remainders[at], slot, k)
   }
 }
