@@ -6,7 +6,8 @@
 
 pub module
 
-part tables, backups, updates, recovery, sums, proofs/sum_laws, proofs/recovery_laws, proofs/solving
+part tables, backups, updates, recovery, stepwise, sums
+part proofs/sum_laws, proofs/recovery_laws, proofs/solving
 
 must only panic explicitly
 
@@ -21,7 +22,8 @@ pub const max_controllers = 255
 pub type Controller = Int where 0 <= it < max_controllers
 pub type ControllerCount = Int where 1 <= it <= max_controllers
 
-// Updates, tables and backups can be sent between machines with std's `bytes`.
+// These can be saved, or sent between machines, with std's `bytes`.
 pub Update<K: Bytes<For> + Key + Copy + Owned, n> is Bytes
 pub Table<K: Bytes<For> + Key + Copy + Owned, n> is Bytes
 pub Backup<K: Bytes<For> + Key + Copy + Owned, n> is Bytes
+pub Recovery<K: Bytes<For> + Key + Copy + Owned, n> is Bytes

@@ -57,3 +57,22 @@ test "backups with the same history but different keys for a lost table are dama
   tables.truncate(each(0, 1))
   expect recover(edit tables, edit backups) fails :damaged
 }
+
+test "a stepwise recovery finds wrong keys as they're handed in, and wrong values as it finishes" {
+  var tables = List.filled_by(2, controller => Table<Int, 1>.new(controller, 2, nonce: 7))
+  var twins = copy tables
+  key = each(5, 6)
+  _ = tables[0].put(5, [1])
+  _ = twins[0].put(key, [2])
+  twins[0].history = tables[0].history
+
+  var recovery = Recovery.begin(2, [1], [Backup.new(:plain, tables), Backup.new(:weighted, twins)])
+  before = copy recovery
+  if key == 5 {
+    recovery.hand_in(tables[0])
+    expect recovery.finish() fails RecoveryRefused.damaged
+  } else {
+    expect recovery.hand_in(tables[0]) fails :damaged
+    expect recovery == before
+  }
+}

@@ -215,8 +215,7 @@ fn lost_controllers<K: Key + Copy + Owned, n>(
 
   size =
     backups.first()?.indexes.size else tables.first()?.controller_count else fail :too_many_lost
-  if backups.size > 2 or backups.any(backup => backup.indexes.size != size) { fail :not_one_cell }
-  if backups is [a, b] and a.parity == b.parity { fail :not_one_cell }
+  check_backups(backups, size)
 
   var has_survived = List.filled(size, false)
   for at, each in tables {
@@ -240,6 +239,12 @@ fn lost_controllers<K: Key + Copy + Owned, n>(
 
   if lost.size > backups.size { fail :too_many_lost }
   lost
+}
+
+fn check_backups<K: Key + Copy + Owned, n>(backups: [Backup<K, n>], size: Int)
+    fails RecoveryRefused {
+  if backups.size > 2 or backups.any(backup => backup.indexes.size != size) { fail :not_one_cell }
+  if backups is [a, b] and a.parity == b.parity { fail :not_one_cell }
 }
 
 // There are as many independent equations as unknowns, and every backup knows every controller.

@@ -1,0 +1,135 @@
+// A recovery that takes one survivor at a time, while the cell keeps running.
+
+part of fusion
+
+// However many tables there are, it holds just two sets of sums, one of each parity.
+pub type Recovery<K: Key + Copy + Owned, n> {
+  lost: List<Controller>,
+  // For each controller, whether its table has been handed in.
+  is_in: List<Bool>,
+  // The copies of the surviving backups, less the values of the tables that are in. They keep those
+  // tables' keys, and so their slots, where damage may still show.
+  copies: List<Backup<K, n>>,
+  // For each lost backup, a new one of just the tables that are in.
+  replacements: List<Backup<K, n>>,
+}
+  claim @copies.size + @replacements.size == 2 and @lost.size <= @copies.size
+  claim have_different_parities(@copies) and have_different_parities(@replacements)
+  claim @copies.size != 1 or @replacements.all(backup => backup.parity != @copies[0].parity)
+  claim every backup in @copies { backup.indexes.size == @is_in.size }
+  claim every backup in @replacements { backup.has_keys_only_of(@is_in) }
+  claim @lost.size < 2 or @lost[0] < @lost[1]
+  claim every controller in @lost { controller < @is_in.size and not @is_in[controller] }
+
+spec fn Backup.has_keys_only_of(self, is_in: [Bool]) -> Bool {
+  @indexes.size == is_in.size and every at, index in @indexes { is_in[at] or index.keys.size == 0 }
+}
+
+// The parts that were lost. Tables are in their controllers' order, and a plain backup comes first.
+pub data Rebuilt<K: Key + Copy + Owned, n> {
+  tables: List<Table<K, n>>,
+  backups: List<Backup<K, n>>,
+}
+
+// A recovery can't finish yet. This is the lowest controller whose table it still needs.
+pub data TableAwaited { controller: Controller }
+
+TableAwaited is Shown {
+  fn text(self) -> Text { "controller {@controller}'s table hasn't been handed in" }
+}
+
+// Begins a recovery from copies of the surviving backups, which may have been made at different
+// moments. A backup that has no copy counts as lost. README.md has the steps to take around this.
+pub fn Recovery.begin(
+  controller_count: ControllerCount,
+  lost: [Controller],
+  take copies: List<Backup<K, n>>,
+) -> Recovery<K, n> fails RecoveryRefused {
+  check_backups(copies, controller_count)
+  for at, controller in lost {
+    if controller >= controller_count or lost[..at].has(controller) { fail :not_one_cell }
+  }
+
+  if lost.size > copies.size { fail :too_many_lost }
+
+  var replacements = List<Backup<K, n>>()
+  for parity in Parity.all {
+    if not copies.any(backup => backup.parity == parity) {
+      replacements.push(blank_backup<K, n>(parity, controller_count))
+    }
+  }
+
+  if copies.size == 2 and copies[0].parity != :plain { copies.swap(0, 1) }
+  Recovery {
+    lost: lost.sorted(),
+    is_in: List.filled(controller_count, false),
+    copies,
+    replacements,
+  }
+}
+
+// Its histories only hold the places of the tables' own, which `fold_in` puts there.
+fn blank_backup<K: Key + Copy + Owned, n>(parity: Parity, size: ControllerCount) -> Backup<K, n> {
+  blank = KeyIndex<K> { history: History { nonce: 0, digest: 0 }, keys: [] }
+  Backup { parity, indexes: List.filled(size, blank), slots: [] }
+}
+
+// Lists the controllers whose tables are still to be handed in, from the lowest.
+pub fn Recovery.awaited(self) -> List<Controller> {
+  var awaited = List<Controller>()
+  for controller, is_in in @is_in {
+    if not is_in and not @lost.has(controller) { awaited.push(controller) }
+  }
+
+  awaited
+}
+
+// The number of value slots that the recovery holds.
+pub fn Recovery.slot_count(self) -> Int {
+  @copies.sum(backup => backup.slots.size) + @replacements.sum(backup => backup.slots.size)
+}
+
+// Takes account of a surviving table as it is now, without keeping it. It may then change freely.
+pub fn Recovery.hand_in(edit self, survivor: Table<K, n>) fails RecoveryRefused {
+  controller = survivor.controller
+  if survivor.controller_count != @is_in.size or @is_in[controller] or @lost.has(controller) {
+    fail :not_one_cell
+  }
+
+  if not @copies.all(backup => backup.indexes[controller].history.leads_to(survivor.history)) {
+    fail :disagreement(controller)
+  }
+
+  keys = survivor.entries.keys()
+  if @copies.any(backup => backup.indexes[controller].keys != keys) { fail :damaged }
+
+  @is_in[controller] = true
+  for edit backup in @copies { backup.fold_in(survivor) }
+  for edit backup in @replacements { backup.fold_in(survivor) }
+}
+
+// Gives a backup a table's history and keys, and adds its values to the sums. If they were there
+// already, that takes them out.
+fn Backup.fold_in(edit self, source: Table<K, n>) {
+  proved require source.controller < @indexes.size,
+    @indexes[source.controller].keys.size <= source.entries.size
+
+  @indexes[source.controller] = KeyIndex { history: source.history, keys: source.entries.keys() }
+  @slots.grow_to(source.entries.size, [0; n])
+  add_table(edit @slots, @parity, source)
+}
+
+// Rebuilds the parts that were lost. The recovery stays as it is, and can finish again.
+pub fn Recovery.finish(self) -> Rebuilt<K, n> fails TableAwaited | RecoveryRefused {
+  if @awaited().first() is some(controller) { fail TableAwaited { controller } }
+  check_histories([], @copies)
+
+  var remainders = @copies.map(backup => backup.slots)
+  tables = solve_tables(@lost, @copies, edit remainders)
+  var backups = copy @replacements
+  for edit backup in backups {
+    for each in tables { backup.fold_in(each) }
+  }
+
+  Rebuilt { tables, backups }
+}

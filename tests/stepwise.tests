@@ -1,0 +1,82 @@
+// Beginning a stepwise recovery, handing in its tables and finishing.
+import bytes
+import fusion { Backup, Recovery, Table, TableAwaited }
+import ./lettered { Cell, contents, plain, sent, weighted }
+
+test "two lost tables come back from survivors that are handed in one at a time" {
+  cell = Cell.new()
+  var recovery = cell.begin(each([0, 1], [1, 0]))
+  expect recovery.awaited() == [2, 3]
+  expect recovery.finish() fails TableAwaited { controller: 2 }
+  recovery.hand_in(cell.tables[3])
+  expect recovery.awaited() == [2]
+  expect recovery.finish() fails TableAwaited { controller: 2 }
+
+  before = bytes.encode(recovery)
+  for stranger in [cell.tables[3], cell.tables[0], Table<Text, 1>.new(2, 5, nonce: 102)] {
+    expect recovery.hand_in(stranger) fails :not_one_cell
+    expect bytes.encode(recovery) == before
+  }
+
+  recovery = sent(recovery)
+  recovery.hand_in(cell.tables[2])
+  rebuilt = recovery.finish()
+  expect contents(rebuilt.tables) == ["a=01 e=05", "b=02"] and rebuilt.backups.is_empty()
+}
+
+test "three lost parts are too many to begin with" {
+  cell = Cell.new()
+  expect cell.begin([0, 1, 2]) fails :too_many_lost
+  expect Recovery.begin(4, [0, 1], [cell.backups[each(plain, weighted)]]) fails :too_many_lost
+  expect Recovery<Text, 1>.begin(4, [0], []) fails :too_many_lost
+}
+
+test "a recovery begins only with different parts of one cell" {
+  cell = Cell.new()
+  expect cell.begin([1, each(1, 4)]) fails :not_one_cell
+  expect Recovery.begin(each(3, 5), [0], cell.backups) fails :not_one_cell
+  expect Recovery.begin(4, [0], [cell.backups[plain], cell.backups[plain]]) fails :not_one_cell
+  expect Recovery.begin(4, [0], cell.backups + [cell.backups[plain]]) fails :not_one_cell
+}
+
+test "two lost backups come back with the same bytes" {
+  cell = Cell.new()
+  var recovery = Recovery<Text, 1>.begin(4, [], [])
+  expect recovery.awaited() == [0, 1, 2, 3]
+  for controller in [3, 1, 0, 2] { recovery.hand_in(cell.tables[controller]) }
+  rebuilt = recovery.finish()
+  expect rebuilt.tables.is_empty() and bytes.encode(rebuilt.backups) == bytes.encode(cell.backups)
+}
+
+test "a table that's ahead of either copy, or behind it, is refused" {
+  var cell = Cell.new()
+  stale = copy cell.tables[2]
+  _ = cell.backups[each(plain, weighted)].apply(cell.tables[2].put("c", [9]))
+  var recovery = cell.begin([0, 1])
+  expect recovery.hand_in(each(stale, cell.tables[2])) fails :disagreement(2)
+  expect recovery == cell.begin([0, 1])
+}
+
+test "a table with other changes, or one that was replaced, is refused, and the right one taken" {
+  var cell = Cell.new(), twin = copy cell.tables[2]
+  _ = twin.put("c", [8])
+  _ = cell.put(2, "c", 9)
+  expect cell.begin([0, 1]).hand_in(twin) fails :disagreement(2)
+
+  later = cell.recovered_at_once([2])
+  var recovery = later.begin([0, 1])
+  expect recovery.hand_in(cell.tables[2]) fails :disagreement(2)
+  expect contents(later.finish(recovery).tables) == ["a=01 e=05", "b=02"]
+}
+
+test "with a copy to spare, a recovery refuses one that has any bit flipped" {
+  cell = Cell.new()
+  damaged = each(plain, weighted)
+  encoded = bytes.encode(cell.backups[damaged])
+  for bit in 0..8 * encoded.size {
+    var copies = copy cell.backups, flipped = copy encoded
+    flipped[bit / 8] ^= u8(1) << (bit % 8)
+    copies[damaged] = bytes.try_decode<Backup<Text, 1>>(flipped) else continue
+    expect cell.finish(Recovery.begin(4, [1], copies)) fails _
+  }
+}
