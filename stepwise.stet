@@ -31,6 +31,9 @@ pub data Rebuilt<K: Key + Copy + Owned, n> {
   backups: List<Backup<K, n>>,
 }
 
+// What a recovery did with an update. Unlike a Delivery, none of these acknowledges it.
+pub type CatchUp = applied | repeated | not_needed
+
 // A recovery can't finish yet. This is the lowest controller whose table it still needs.
 pub data TableAwaited { controller: Controller }
 
@@ -87,6 +90,36 @@ pub fn Recovery.awaited(self) -> List<Controller> {
 // The number of value slots that the recovery holds.
 pub fn Recovery.slot_count(self) -> Int {
   @copies.sum(backup => backup.slots.size) + @replacements.sum(backup => backup.slots.size)
+}
+
+// Applies an update to each copy that lacks it, so that they can catch up with its table and with
+// each other. The real backups still need the update.
+pub fn Recovery.apply(edit self, update: Update<K, n>) -> CatchUp fails UpdateRefused {
+  if @copies.is_empty() or @is_in.get(update.controller) == true { return :not_needed }
+  if refusal_by_either(@copies, update) is some(reason) { fail reason }
+
+  var answer = CatchUp.repeated
+  for edit backup in @copies {
+    if backup.apply(update) == :applied { answer = :applied }
+  }
+
+  answer
+}
+
+// Any other reason comes before a gap, since filling the gap wouldn't help.
+fn refusal_by_either<K: Key + Copy + Owned, n>(
+  copies: [Backup<K, n>],
+  update: Update<K, n>,
+) -> UpdateRefused? {
+  var earliest: Int? = none
+  for backup in copies {
+    _ = backup.answer_to(update) catch reason {
+      :out_of_order(next) = reason else return reason
+      earliest = min(earliest else next, next)
+    }
+  }
+
+  :out_of_order(try earliest)
 }
 
 // Takes account of a surviving table as it is now, without keeping it. It may then change freely.

@@ -76,17 +76,9 @@ pub fn Backup.apply(edit self, update: Update<K, n>) -> Delivery fails UpdateRef
     if (old self).supersedes(other) { @supersedes(other) }
   }
 
-  if update.controller >= @indexes.size { fail :unknown_table }
+  if @answer_to(update) == :repeated { return :repeated }
+
   edit index = @indexes[update.controller]
-  if index.history.has_number_of(update) {
-    // With no log, only the latest update can be compared.
-    is_latest = update.number == index.history.count
-    if is_latest and update.digest != index.history.digest { fail :diverged }
-    return :repeated
-  }
-
-  if index.refusal(update) is some(reason) { fail reason }
-
   index.history.count = update.number
   index.history.digest = update.digest
   weight = @parity.weight(update.controller)
@@ -110,6 +102,21 @@ pub fn Backup.apply(edit self, update: Update<K, n>) -> Delivery fails UpdateRef
     }
   }
 
+  :applied
+}
+
+// Says what `apply` would, without changing anything.
+inline fn Backup.answer_to(self, update: Update<K, n>) -> Delivery fails UpdateRefused {
+  if update.controller >= @indexes.size { fail :unknown_table }
+  index = @indexes[update.controller]
+  if index.history.has_number_of(update) {
+    // With no log, only the latest update can be compared.
+    is_latest = update.number == index.history.count
+    if is_latest and update.digest != index.history.digest { fail :diverged }
+    return :repeated
+  }
+
+  if index.refusal(update) is some(reason) { fail reason }
   :applied
 }
 
