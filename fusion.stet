@@ -6,7 +6,7 @@
 
 pub module
 
-part tables, backups, updates, recovery, stepwise, sums
+part tables, backups, updates, recovery, stepwise, notices, sums
 part proofs/sum_laws, proofs/recovery_laws, proofs/solving
 
 must only panic explicitly
@@ -27,3 +27,4 @@ pub Update<K: Bytes<For> + Key + Copy + Owned, n> is Bytes
 pub Table<K: Bytes<For> + Key + Copy + Owned, n> is Bytes
 pub Backup<K: Bytes<For> + Key + Copy + Owned, n> is Bytes
 pub Recovery<K: Bytes<For> + Key + Copy + Owned, n> is Bytes
+pub Notice is Bytes

@@ -29,6 +29,8 @@ spec fn Backup.has_keys_only_of(self, is_in: [Bool]) -> Bool {
 pub data Rebuilt<K: Key + Copy + Owned, n> {
   tables: List<Table<K, n>>,
   backups: List<Backup<K, n>>,
+  // Every surviving backup has to accept this before the parts go into use.
+  notice: Notice,
 }
 
 // What a recovery did with an update. Unlike a Delivery, none of these acknowledges it.
@@ -164,5 +166,8 @@ pub fn Recovery.finish(self) -> Rebuilt<K, n> fails TableAwaited | RecoveryRefus
     for each in tables { backup.fold_in(each) }
   }
 
-  Rebuilt { tables, backups }
+  either = if @copies.is_empty() { @replacements[0] } else { @copies[0] }
+  var histories = either.indexes.map(index => index.history)
+  for each in tables { histories[each.controller] = each.history }
+  Rebuilt { tables, backups, notice: Notice { histories, lost: @lost } }
 }

@@ -18,6 +18,9 @@ test "a table that has changed is taken once the recovery has its update" {
   expect recovery.apply(removal) == :applied
   rebuilt = cell.finish(recovery)
   expect contents(rebuilt.tables) == ["a=01 e=05", "b=02"]
+
+  cell.install(rebuilt)
+  expect cell.after_losing([2, 3]) == ["c=09 g=07", "f=06"]
 }
 
 test "copies from different moments catch up from the earliest update that either lacks" {

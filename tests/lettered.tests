@@ -23,7 +23,7 @@ pub fn Cell.deliver(edit self, update: Update<Text, 1>) {
   for edit backup in @backups { expect backup.apply(update) == :applied }
 }
 
-// Both backups apply the update that's returned.
+// The backups apply the update that's returned.
 pub fn Cell.put(edit self, controller: Int, key: Text, value: u8) -> Update<Text, 1> {
   update = @tables[controller].put(key, [value])
   @deliver(update)
@@ -40,12 +40,26 @@ pub fn Cell.finish(self, take recovery: Recovery<Text, 1>) -> Rebuilt<Text, 1> {
   recovery.finish()
 }
 
+// Gives the backups the notice, and puts the rebuilt tables into use.
+pub fn Cell.install(edit self, rebuilt: Rebuilt<Text, 1>) {
+  for edit backup in @backups { expect backup.accept(sent(rebuilt.notice)) == :applied }
+  for each in rebuilt.tables { @tables[each.controller] = each }
+}
+
 // Returns what `recover` makes of the cell without these tables.
 pub fn Cell.recovered_at_once(self, lost: [Controller]) -> Cell {
   var cell = copy self
   cell.tables.retain(each => not lost.has(each.controller))
   fusion.recover(edit cell.tables, edit cell.backups)
   cell
+}
+
+// Returns the lost tables' contents, which both kinds of recovery have to agree on.
+pub fn Cell.after_losing(self, lost: [Controller]) -> List<Text> {
+  at_once = @recovered_at_once(lost)
+  tables = @finish(@begin(lost)).tables
+  expect tables == lost.map(controller => at_once.tables[controller])
+  contents(tables)
 }
 
 pub fn contents(tables: [Table<Text, 1>]) -> List<Text> {

@@ -4,7 +4,7 @@ import fusion { Backup, Recovery, Table, TableAwaited }
 import ./lettered { Cell, contents, plain, sent, weighted }
 
 test "two lost tables come back from survivors that are handed in one at a time" {
-  cell = Cell.new()
+  var cell = Cell.new()
   var recovery = cell.begin(each([0, 1], [1, 0]))
   expect recovery.awaited() == [2, 3]
   expect recovery.finish() fails TableAwaited { controller: 2 }
@@ -22,6 +22,11 @@ test "two lost tables come back from survivors that are handed in one at a time"
   recovery.hand_in(cell.tables[2])
   rebuilt = recovery.finish()
   expect contents(rebuilt.tables) == ["a=01 e=05", "b=02"] and rebuilt.backups.is_empty()
+
+  at_once = cell.recovered_at_once([0, 1])
+  cell.install(rebuilt)
+  expect bytes.encode(cell.tables) == bytes.encode(at_once.tables)
+  expect bytes.encode(cell.backups) == bytes.encode(at_once.backups)
 }
 
 test "three lost parts are too many to begin with" {
@@ -46,6 +51,22 @@ test "two lost backups come back with the same bytes" {
   for controller in [3, 1, 0, 2] { recovery.hand_in(cell.tables[controller]) }
   rebuilt = recovery.finish()
   expect rebuilt.tables.is_empty() and bytes.encode(rebuilt.backups) == bytes.encode(cell.backups)
+}
+
+test "a rebuilt backup has a table as it was handed in, and takes its later update" {
+  var cell = Cell.new()
+  _ = cell.backups.remove(each(weighted, plain))
+  var recovery = cell.begin([0])
+  recovery.hand_in(cell.tables[1])
+  update = cell.put(1, "b", 0x0a)
+  var rebuilt = cell.finish(recovery)
+  expect contents(rebuilt.tables) == ["a=01 e=05"]
+  expect rebuilt.backups.map(backup => backup.slot_count()) == [2]
+
+  cell.install(rebuilt)
+  expect rebuilt.backups[0].apply(update) == :applied
+  cell.backups.append(rebuilt.backups)
+  expect cell.after_losing([0, 1]) == ["a=01 e=05", "b=0a"]
 }
 
 test "a table that's ahead of either copy, or behind it, is refused" {
