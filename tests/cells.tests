@@ -1,5 +1,6 @@
 // Helpers for the other tests.
-import fusion { Backup, RecoveryRefused, Table, Update }
+import bytes
+import fusion { Backup, Controller, Recovery, RecoveryRefused, Table, Update }
 
 pub type Value = [u8; 3]
 
@@ -37,6 +38,37 @@ pub fn Cell.without(self, lost: [Int]) -> Cell {
 }
 
 pub fn Cell.recover(edit self) { fusion.recover(edit @tables, edit @backups) }
+
+// Does what `recover` does, with a stepwise recovery that's saved and read back at each step.
+pub fn Cell.recovered_stepwise(self, size: Int) -> Cell {
+  var lost = List<Controller>()
+  for at in 0..size {
+    if not @tables.any(each => each.controller == at) { lost.push(at) }
+  }
+
+  var recovery = Recovery.begin(size, lost, @backups)
+  for each in @tables {
+    recovery.hand_in(each)
+    recovery = bytes.try_decode<Recovery<Int, 3>>(bytes.encode(recovery)) else panic("a recovery")
+  }
+
+  rebuilt = recovery.finish()
+  var cell = copy self
+  for edit backup in cell.backups {
+    _ = backup.accept(rebuilt.notice) catch _ { panic("nothing has changed since the copies") }
+  }
+
+  cell.tables.append(rebuilt.tables)
+  cell.tables.sort_by(each => each.controller)
+  cell.backups.append(rebuilt.backups)
+  cell.backups.sort_by(backup => Int(backup.parity))
+  cell
+}
+
+pub fn Cell.has_same_bytes_as(self, other: Cell) -> Bool {
+  bytes.encode(@tables) == bytes.encode(other.tables)
+    and bytes.encode(@backups) == bytes.encode(other.backups)
+}
 
 pub fn expect_refusal(survivors: Cell, reason: RecoveryRefused) {
   var cell = copy survivors

@@ -1,6 +1,6 @@
 // Compares a cell whose tables go back to earlier states with a model that keeps whole logs.
 import bytes
-import fusion { Delivery, Table, Update, UpdateRefused }
+import fusion { Delivery, RecoveryRefused, Table, Update, UpdateRefused }
 import random
 import ./cells { Cell, Value }
 
@@ -117,9 +117,11 @@ fn LoggedCell.lose_and_recover(edit self, lost: [Int], not_installed: [Int]) {
   var left = @cell.without(lost)
   left.recover() catch refusal {
     expect refusal is :disagreement(controller) and agreed[controller] is none
+    expect left.recovered_stepwise(controllers) fails RecoveryRefused.disagreement(_)
     return
   }
 
+  expect @cell.without(lost).recovered_stepwise(controllers).has_same_bytes_as(left)
   for controller, agreed_log in agreed {
     var log = agreed_log else panic("recovery should have been refused")
     expect left.tables[controller].entries == log.contents()

@@ -20,7 +20,9 @@ test "any two lost parts come back as a mirror would have them" (steps: List<Ste
         left.backups.reverse()
       }
 
+      stepwise = left.recovered_stepwise(4)
       left.recover()
+      expect stepwise.has_same_bytes_as(left)
       expect left.tables.map(each => each.entries) == mirrors
       expect_recovered(left, cell, [first, second])
     }
@@ -32,7 +34,9 @@ test "a cell of one or two controllers comes back from its backups alone" {
   var cell = Cell.new(size)
   cell.put(size - 1, 7, [1, 2, 3])
   var left = cell.without([0, size - 1])
+  stepwise = left.recovered_stepwise(size)
   left.recover()
+  expect stepwise.has_same_bytes_as(left)
   expect_recovered(left, cell, [0, size - 1])
 }
 
