@@ -6,7 +6,7 @@
 // from the descriptions of Stet's binary format, XXH64 and SplitMix64.
 import bytes
 import codec
-import fusion { Backup, Table, Update }
+import fusion { Backup, Notice, Recovery, Table, Update }
 
 const second_append =
   "873604766b2073f080398fe498f9ac0002c2788445777269737442060718bb1f08d7a50b62d2c8d4"
@@ -32,6 +32,16 @@ const weighted_backup =
   "835c16e386d8f4a202aecb87f184f080f9acc9d545e418aa1f94bed4f87c770d4c400161436a6177"
     + "84f080f9acc9d545e418bb1f0d0802dfa3ec48834103036245656c626f77457772697374c0dd9862"
     + "428908423d12"
+
+const recovery_in_progress =
+  "841c187e4e24700f91a1035c16e386d8f4a202aecb87f184f080f9acc9d545e418aa1f94bed4f87c"
+    + "770d4c400161436a617784f080f9acc9d545e40000400060c0dd9861428102420100a1035c16e386"
+    + "d8f4a202aecb87f184f080f9acc9d545e418aa1f94bed4f87c770d4c400161436a617784f080f9ac"
+    + "c9d545e418bb1f0d0802dfa3ec48834103036245656c626f77457772697374c0d9ec624204054290"
+    + "094101"
+
+const its_notice =
+  "822b0b0f91a204f080f9acc9d545e418aa1f94bed4f87c770d4c400118bb1f0d0802dfa3ec488342" + "0303034101"
 
 fn unhex(hex: Str) -> List<u8> { codec.from_hex(hex) else panic("it's hex") }
 
@@ -96,4 +106,17 @@ test "a long key and value give the digest that they always did" {
   for k in 0..100 { value[k] = u8(k) }
   _ = numbers.put(0x0102_0304_0506_0708, value)
   expect numbers.history.digest == 0x9e55_3490_2dfb_fb6a
+}
+
+test "a stepwise recovery and its notice are written as they always were, and read back" {
+  var survivor = Table<Text, 2>.new(0, 2, nonce: 0xaa), backup = backup_in(plain_backup)
+  _ = survivor.put("jaw", [0x81, 2])
+  var recovery = Recovery.begin(2, [1], [backup])
+  recovery.hand_in(survivor)
+  expect codec.hex(bytes.encode(recovery)) == recovery_in_progress
+  expect bytes.try_decode<Recovery<Text, 2>>(unhex(recovery_in_progress)) == recovery
+
+  notice = recovery.finish().notice
+  expect codec.hex(bytes.encode(notice)) == its_notice
+  expect bytes.try_decode<Notice>(unhex(its_notice)) == notice
 }
