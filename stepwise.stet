@@ -14,15 +14,22 @@ pub type Recovery<K: Key + Copy + Owned, n> {
   replacements: List<Backup<K, n>>,
 }
   claim @copies.size + @replacements.size == 2 and @lost.size <= @copies.size
-  claim have_different_parities(@copies) and have_different_parities(@replacements)
+  claim @copies.size < 2 or (@copies[0].parity == :plain and @copies[1].parity == :weighted)
+  claim @replacements.size < 2
+    or (@replacements[0].parity == :plain and @replacements[1].parity == :weighted)
   claim @copies.size != 1 or @replacements.all(backup => backup.parity != @copies[0].parity)
   claim every backup in @copies { backup.indexes.size == @is_in.size }
-  claim every backup in @replacements { backup.has_keys_only_of(@is_in) }
+  claim every backup in @replacements {
+    backup.indexes.size == @is_in.size
+      and every at, index in backup.indexes { @is_in[at] or index.keys.size == 0 }
+  }
   claim @lost.size < 2 or @lost[0] < @lost[1]
   claim every controller in @lost { controller < @is_in.size and not @is_in[controller] }
 
-spec fn Backup.has_keys_only_of(self, is_in: [Bool]) -> Bool {
-  @indexes.size == is_in.size and every at, index in @indexes { is_in[at] or index.keys.size == 0 }
+pub spec fn Recovery.awaits(self, controller: Int) -> Bool {
+  0 <= controller < @is_in.size
+    and not @is_in[controller]
+    and every each in @lost { each != controller }
 }
 
 // The parts that were lost. Tables are in their controllers' order, and a plain backup comes first.
@@ -50,6 +57,18 @@ pub fn Recovery.begin(
   lost: [Controller],
   take copies: List<Backup<K, n>>,
 ) -> Recovery<K, n> fails RecoveryRefused {
+  spec is_one_cell = are_one_cell([], old copies, controller_count)
+    and lost.all_distinct(controller => controller)
+    and every controller in lost { controller < controller_count }
+
+  claim succeeds == (is_one_cell and lost.size <= (old copies).size)
+  claim (fails :not_one_cell) == not is_one_cell
+  claim every controller: Controller {
+    if succeeds {
+      result.awaits(controller) == (controller < controller_count and not lost.has(controller))
+    }
+  }
+
   check_backups(copies, controller_count)
   for at, controller in lost {
     if controller >= controller_count or lost[..at].has(controller) { fail :not_one_cell }
@@ -81,6 +100,9 @@ fn blank_backup<K: Key + Copy + Owned, n>(parity: Parity, size: ControllerCount)
 
 // Lists the controllers whose tables are still to be handed in, from the lowest.
 pub fn Recovery.awaited(self) -> List<Controller> {
+  claim every controller: Controller { result.has(controller) == @awaits(controller) }
+  claim result.is_sorted()
+
   var awaited = List<Controller>()
   for controller, is_in in @is_in {
     if not is_in and not @lost.has(controller) { awaited.push(controller) }
@@ -97,6 +119,18 @@ pub fn Recovery.slot_count(self) -> Int {
 // Applies an update to each copy that lacks it, so that they can catch up with its table and with
 // each other. The real backups still need the update.
 pub fn Recovery.apply(edit self, update: Update<K, n>) -> CatchUp fails UpdateRefused {
+  spec is_needed = (old @copies).size > 0 and (old @is_in).get(update.controller) != true
+
+  claim (succeeds and result == :not_needed) == not is_needed
+  claim fails == (is_needed and any backup in old @copies { backup.refuses(update) })
+  claim (succeeds and result == :repeated)
+    == (is_needed and every backup in old @copies { backup.counts_as_repeat(update) })
+  claim if fails or result != :applied { identical(self, old self) }
+  claim @lost == old @lost and @is_in == old @is_in and identical(@replacements, old @replacements)
+  claim if succeeds and is_needed {
+    every at, backup in @copies { backup.has_caught_up((old @copies)[at], update) }
+  }
+
   if @copies.is_empty() or @is_in.get(update.controller) == true { return :not_needed }
   if refusal_by_either(@copies, update) is some(reason) { fail reason }
 
@@ -108,11 +142,21 @@ pub fn Recovery.apply(edit self, update: Update<K, n>) -> CatchUp fails UpdateRe
   answer
 }
 
+spec fn Backup.refuses(self, update: Update<K, n>) -> Bool {
+  not @counts_as_repeat(update) and not @is_waiting_for(update)
+}
+
+spec fn Backup.has_caught_up(self, before: Backup<K, n>, update: Update<K, n>) -> Bool {
+  if before.is_waiting_for(update) { @has_applied(before, update) } else { identical(self, before) }
+}
+
 // Any other reason comes before a gap, since filling the gap wouldn't help.
 fn refusal_by_either<K: Key + Copy + Owned, n>(
   copies: [Backup<K, n>],
   update: Update<K, n>,
 ) -> UpdateRefused? {
+  claim (result is not none) == any backup in copies { backup.refuses(update) }
+
   var earliest: Int? = none
   for backup in copies {
     _ = backup.answer_to(update) catch reason {
@@ -126,6 +170,20 @@ fn refusal_by_either<K: Key + Copy + Owned, n>(
 
 // Takes account of a surviving table as it is now, without keeping it. It may then change freely.
 pub fn Recovery.hand_in(edit self, survivor: Table<K, n>) fails RecoveryRefused {
+  spec is_awaited =
+    (old self).awaits(survivor.controller) and survivor.controller_count == (old @is_in).size
+  spec agrees = is_awaited and every backup in old @copies {
+    backup.indexes[survivor.controller].history.lacks_only_rebuilds_of(survivor.history)
+  }
+
+  claim succeeds == (agrees and every backup in old @copies { backup.has_keys_of(survivor) })
+  claim (fails :not_one_cell) == not is_awaited
+  claim if fails { identical(self, old self) }
+  claim @lost == old @lost
+  claim if succeeds {
+    @is_in == (old @is_in).with_item_at(survivor.controller, true)
+  }
+
   controller = survivor.controller
   if survivor.controller_count != @is_in.size or @is_in[controller] or @lost.has(controller) {
     fail :not_one_cell
@@ -148,6 +206,7 @@ pub fn Recovery.hand_in(edit self, survivor: Table<K, n>) fails RecoveryRefused 
 fn Backup.fold_in(edit self, source: Table<K, n>) {
   proved require source.controller < @indexes.size,
     @indexes[source.controller].keys.size <= source.entries.size
+  claim @has_folded_in(old self, source)
 
   @indexes[source.controller] = KeyIndex { history: source.history, keys: source.entries.keys() }
   @slots.grow_to(source.entries.size, [0; n])
@@ -156,6 +215,11 @@ fn Backup.fold_in(edit self, source: Table<K, n>) {
 
 // Rebuilds the parts that were lost. The recovery stays as it is, and can finish again.
 pub fn Recovery.finish(self) -> Rebuilt<K, n> fails TableAwaited | RecoveryRefused {
+  claim (fails TableAwaited { .. }) == any controller: Controller { @awaits(controller) }
+  claim if succeeds {
+    all_agree([], @copies) and are_rebuilt(result.tables, @lost, @copies)
+  }
+
   if @awaited().first() is some(controller) { fail TableAwaited { controller } }
   check_histories([], @copies)
 
