@@ -9,16 +9,57 @@ pub type Notice { histories: List<History>, lost: List<Controller> }
 // Tells the backup of a recovery's rebuilds, and of any that it had missed, so that it refuses the
 // lost tables' late updates. Either answer means that it has accepted.
 pub fn Backup.accept(edit self, notice: Notice) -> Delivery fails RecoveryRefused {
+  claim (succeeds and result == :repeated) == (old self).has_heard(notice)
+  claim succeeds == ((old self).has_heard(notice) or (old self).is_ready_for(notice))
+  claim if fails or result == :repeated { identical(self, old self) }
+
+  // It keeps all that it has applied, and only learns of rebuilds.
+  claim @differs_only_in_rebuilds_from(old self)
+  claim if succeeds { @has_heard(notice) }
+  claim if succeeds {
+    every at, index in @indexes {
+      index.history == (old @indexes)[at].history or index.history == notice.histories[at]
+    }
+  }
+
+  // No update that it has applied is missing from a table whose rebuild it takes on.
+  claim if succeeds and result == :applied {
+    every lost in notice.lost { @indexes[lost].history == notice.histories[lost] }
+  }
+
+  claim every update: Update<K, n> {
+    if succeeds and notice.shuts_out(update) { @supersedes(update) }
+  }
+
+  // It forgets no update and no notice.
+  claim every update: Update<K, n> {
+    (if (old self).counts_as_repeat(update) { @counts_as_repeat(update) })
+      and if (old self).supersedes(update) { @supersedes(update) }
+  }
+
+  claim every other: Notice {
+    if (old self).has_heard(other) { @has_heard(other) }
+  }
+
   if notice.histories.size != @indexes.size { fail :not_one_cell }
   if @already_has(notice) { return :repeated }
 
-  for controller in notice.lost {
+  for at, controller in notice.lost {
+    invariant every done in notice.lost[..at] {
+      @indexes[done].history.lacks_only_rebuilds_of(notice.histories[done])
+    }
+
     held = @indexes[controller].history
     if not held.leads_to(notice.histories[controller]) { fail :disagreement(controller) }
   }
 
   // It may be ahead of a survivor's history or behind it, unless it has missed a rebuild of that.
   for controller, index in @indexes {
+    invariant every done in 0..controller {
+      @indexes[done].history.knows_rebuilds_of(notice.histories[done])
+        or @indexes[done].history.lacks_only_rebuilds_of(notice.histories[done])
+    }
+
     told = notice.histories[controller]
     if not index.history.has_rebuilds_of(told) and not index.history.leads_to(told) {
       fail :disagreement(controller)
@@ -34,6 +75,7 @@ pub fn Backup.accept(edit self, notice: Notice) -> Delivery fails RecoveryRefuse
 
 fn Backup.already_has(self, notice: Notice) -> Bool {
   proved require notice.histories.size == @indexes.size
+  claim result == @has_heard(notice)
 
   for controller, told in notice.histories {
     if not @indexes[controller].history.has_rebuilds_of(told) { return false }
@@ -48,5 +90,53 @@ fn Backup.already_has(self, notice: Notice) -> Bool {
 }
 
 fn History.has_rebuilds_of(self, other: History) -> Bool {
+  claim result == @knows_rebuilds_of(other)
+
   @nonce == other.nonce and @rebuilt_at.first_items(other.rebuilt_at.size) == other.rebuilt_at
+}
+
+// The claims on `accept` are written in these terms, which share no code with it.
+
+spec fn History.knows_rebuilds_of(self, other: History) -> Bool {
+  @nonce == other.nonce
+    and @rebuilt_at.size >= other.rebuilt_at.size
+    and every at, count in other.rebuilt_at { @rebuilt_at[at] == count }
+}
+
+spec fn History.is_at_or_past(self, other: History) -> Bool {
+  @count >= other.count and (@count != other.count or @digest == other.digest)
+}
+
+// The backup knows of each rebuild that the notice tells of.
+pub spec fn Backup.has_heard(self, notice: Notice) -> Bool {
+  notice.histories.size == @indexes.size
+    and (every at, index in @indexes { index.history.knows_rebuilds_of(notice.histories[at]) })
+    and every lost in notice.lost { @indexes[lost].history.is_at_or_past(notice.histories[lost]) }
+}
+
+// It has exactly the updates of each lost table, and of each survivor whose rebuild it has missed.
+spec fn Backup.is_ready_for(self, notice: Notice) -> Bool {
+  notice.histories.size == @indexes.size and every at, index in @indexes {
+    index.history.lacks_only_rebuilds_of(notice.histories[at])
+      or (index.history.knows_rebuilds_of(notice.histories[at])
+        and every lost in notice.lost { lost != at })
+  }
+}
+
+spec fn Backup.differs_only_in_rebuilds_from(self, before: Backup<K, n>) -> Bool {
+  @parity == before.parity
+    and identical(@slots, before.slots)
+    and @indexes.size == before.indexes.size
+    and every at, index in before.indexes {
+      identical(@indexes[at].keys, index.keys)
+        and index.history.lacks_only_rebuilds_of(@indexes[at].history)
+    }
+}
+
+// The update is from a table that was rebuilt without it.
+spec fn Notice.shuts_out<K: Key + Copy + Owned, n>(self, update: Update<K, n>) -> Bool {
+  history = @histories.get(update.controller) else return false
+  update.nonce == history.nonce
+    and update.generation < history.rebuilt_at.size
+    and update.number > history.rebuilt_at[update.generation]
 }

@@ -76,6 +76,11 @@ pub fn Backup.apply(edit self, update: Update<K, n>) -> Delivery fails UpdateRef
     if (old self).supersedes(other) { @supersedes(other) }
   }
 
+  // A notice stays a repeat too.
+  claim every notice: Notice {
+    if (old self).has_heard(notice) { @has_heard(notice) }
+  }
+
   if @answer_to(update) == :repeated { return :repeated }
 
   edit index = @indexes[update.controller]
