@@ -6,8 +6,8 @@
 
 pub module
 
-part tables, backups, updates, recovery, stepwise, notices, sums
-part proofs/sum_laws, proofs/recovery_laws, proofs/solving
+part tables, backups, updates, recovery, stepwise, notices, sums, partial_sums
+part proofs/sum_laws, proofs/recovery_laws, proofs/solving, proofs/stepwise_laws
 
 must only panic explicitly
 

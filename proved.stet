@@ -5,7 +5,8 @@ must only panic explicitly
 import bytes { Bytes }
 import xxh
 import ./fusion {
-  Backup, Controller, ControllerCount, NotAWholeCell, RecoveryRefused, Table, UpdateRefused,
+  Backup, Controller, ControllerCount, NotAWholeCell, Recovery, RecoveryRefused, Table, Update,
+  UpdateRefused,
 }
 
 type Value = [u8; 16]
@@ -34,7 +35,7 @@ pub fn Cell.new(size: ControllerCount, nonce: u64) -> Cell fails NotAWholeCell {
 
 pub fn Cell.put(edit self, controller: Controller, key: Text, value: Value) fails UpdateRefused {
   require controller < @tables.size
-  claim succeeds and @differs_at_most_in(old self, controller, key)
+  claim succeeds and differ_at_most_in(@tables, old @tables, controller, key)
   claim @tables[controller].entries.get(key) == value
 
   update = @tables[controller].put(key, value)
@@ -44,7 +45,7 @@ pub fn Cell.put(edit self, controller: Controller, key: Text, value: Value) fail
 
 pub fn Cell.remove(edit self, controller: Controller, key: Text) fails UpdateRefused {
   require controller < @tables.size
-  claim succeeds and @differs_at_most_in(old self, controller, key)
+  claim succeeds and differ_at_most_in(@tables, old @tables, controller, key)
   claim not @tables[controller].entries.has(key)
 
   update = @tables[controller].remove(key) else return
@@ -52,11 +53,16 @@ pub fn Cell.remove(edit self, controller: Controller, key: Text) fails UpdateRef
   _ = @backups[1].apply(update)
 }
 
-spec fn Cell.differs_at_most_in(self, before: Cell, controller: Controller, key: Text) -> Bool {
-  @tables.size == before.tables.size and every at, each in @tables {
+spec fn differ_at_most_in(
+  after: [Table<Text, 16>],
+  before: [Table<Text, 16>],
+  controller: Controller,
+  key: Text,
+) -> Bool {
+  after.size == before.size and every at, each in after {
     every other: Text {
       (at == controller and other == key)
-        or each.entries.get(other) == before.tables[at].entries.get(other)
+        or each.entries.get(other) == before[at].entries.get(other)
     }
   }
 }
@@ -130,6 +136,106 @@ pub fn Cell.slot_count(self, is_weighted: Bool) -> Size {
   claim every each in @tables { each.entries.size <= result }
 
   @backups[if is_weighted { 1 } else { 0 }].slot_count()
+}
+
+// A Cell that goes on changing during a stepwise recovery. Each update goes to the surviving
+// backups and to the recovery, even a late one from a lost table, which is never handed in.
+pub type RecoveringCell {
+  pub readonly tables: List<Table<Text, 16>>,
+  backups: List<Backup<Text, 16>>,
+  pub readonly recovery: Recovery<Text, 16>,
+  // These two are only for the claims. A table is known as it was handed in, or else as it is now.
+  known: List<Table<Text, 16>>,
+  is_in: List<Bool>,
+}
+  claim fusion.is_whole_cell(@tables) and @backups.size <= 2
+  claim every backup in @backups { backup.is_backup_of(@tables) }
+  claim @recovery.is_level_with(@known) and @recovery.has_histories_of(@known)
+  claim @is_in.size == @tables.size
+    and every at, is_in in @is_in { is_in == @recovery.has_table(at) }
+  claim @known.size == @tables.size and every at, each in @tables {
+    each.history.nonce == @known[at].history.nonce
+      and each.history.rebuilt_at == @known[at].history.rebuilt_at
+      and (@recovery.has_table(at) or identical(each, @known[at]))
+  }
+
+pub fn Cell.begin_recovery(
+  self,
+  lost: [Controller],
+  has_plain: Bool,
+  has_weighted: Bool,
+) -> RecoveringCell fails RecoveryRefused {
+  spec backups_left = (if has_plain { 1 } else { 0 }) + (if has_weighted { 1 } else { 0 })
+
+  claim succeeds
+    == (lost.size <= backups_left
+      and lost.all_distinct(each => each)
+      and lost.all(each => each < @tables.size))
+  claim if succeeds {
+    identical(result.tables, @tables) and result.backups.size == backups_left
+  }
+
+  var backups = List<Backup<Text, 16>>()
+  if has_plain { backups.push(@backups[0]) }
+  if has_weighted { backups.push(@backups[1]) }
+  recovery = Recovery.begin(@tables.size, lost, backups)
+  RecoveringCell {
+    tables: @tables,
+    backups,
+    recovery,
+    known: @tables,
+    is_in: List.filled(@tables.size, false),
+  }
+}
+
+// No value means a removal.
+pub fn RecoveringCell.change(edit self, controller: Controller, key: Text, value: Value?)
+    fails UpdateRefused {
+  require controller < @tables.size
+  claim succeeds and differ_at_most_in(@tables, old @tables, controller, key)
+  claim @tables[controller].entries.get(key) == value
+
+  update = change_table(edit @tables, controller, key, value) else return
+  for at, edit backup in @backups {
+    invariant every done in 0..at { @backups[done].is_backup_of(@tables) }
+
+    _ = backup.apply(update)
+  }
+
+  _ = @recovery.apply(update)
+  if not @is_in[controller] { @known[controller] = @tables[controller] }
+}
+
+fn change_table(
+  edit tables: List<Table<Text, 16>>,
+  controller: Controller,
+  key: Text,
+  value: Value?,
+) -> Update<Text, 16>? {
+  proved require controller < tables.size
+  claim differ_at_most_in(tables, old tables, controller, key)
+  claim tables[controller].entries.get(key) == value
+  claim identical(tables, (old tables).with_item_at(controller, tables[controller]))
+  claim if result is some(update) {
+    update.describes((old tables)[controller], tables[controller])
+  } else {
+    identical(tables, old tables)
+  }
+
+  if value is some(stored) {
+    tables[controller].put(key, stored)
+  } else {
+    tables[controller].remove(key)
+  }
+}
+
+pub fn RecoveringCell.hand_in(edit self, controller: Controller) fails RecoveryRefused {
+  require controller < @tables.size
+  claim succeeds == (old @recovery).awaits(controller) and not @recovery.awaits(controller)
+  claim identical(@tables, old @tables)
+
+  @recovery.hand_in(@tables[controller])
+  @is_in[controller] = true
 }
 
 // However large the table is, `put` hashes just the value and the key.

@@ -26,12 +26,6 @@ pub type Recovery<K: Key + Copy + Owned, n> {
   claim @lost.size < 2 or @lost[0] < @lost[1]
   claim every controller in @lost { controller < @is_in.size and not @is_in[controller] }
 
-pub spec fn Recovery.awaits(self, controller: Int) -> Bool {
-  0 <= controller < @is_in.size
-    and not @is_in[controller]
-    and every each in @lost { each != controller }
-}
-
 // The parts that were lost. Tables are in their controllers' order, and a plain backup comes first.
 pub data Rebuilt<K: Key + Copy + Owned, n> {
   tables: List<Table<K, n>>,
@@ -67,6 +61,25 @@ pub fn Recovery.begin(
     if succeeds {
       result.awaits(controller) == (controller < controller_count and not lost.has(controller))
     }
+  }
+
+  claim if succeeds {
+    every backup in result.copies {
+      any given in old copies { identical(backup, given) }
+    }
+  }
+
+  claim every parity: Parity {
+    every cell: List<Table<K, n>> {
+      if succeeds
+          and is_whole_cell(cell)
+          and cell.size == controller_count
+          and (every backup in old copies { backup.parity != parity or backup.protects(cell) }) {
+        result.stands_for(parity, cell)
+      }
+    }
+  } by {
+    stands_at_first(result, parity, cell)
   }
 
   check_backups(copies, controller_count)
@@ -113,22 +126,65 @@ pub fn Recovery.awaited(self) -> List<Controller> {
 
 // The number of value slots that the recovery holds.
 pub fn Recovery.slot_count(self) -> Int {
+  // It's at most twice the largest table's size, even if the copies are from different moments.
+  claim every first: List<Table<K, n>> {
+    every second: List<Table<K, n>> {
+      every largest: Size {
+        if @stands_for(:plain, first)
+            and @stands_for(:weighted, second)
+            and (every each in first { each.entries.size <= largest })
+            and (every each in second { each.entries.size <= largest }) {
+          result <= 2 * largest
+        }
+      }
+    }
+  } by {
+    prove every backup in @copies { backup.slots.size <= largest }
+    prove every backup in @replacements { backup.slots.size <= largest }
+  }
+
   @copies.sum(backup => backup.slots.size) + @replacements.sum(backup => backup.slots.size)
 }
 
 // Applies an update to each copy that lacks it, so that they can catch up with its table and with
 // each other. The real backups still need the update.
 pub fn Recovery.apply(edit self, update: Update<K, n>) -> CatchUp fails UpdateRefused {
-  spec is_needed = (old @copies).size > 0 and (old @is_in).get(update.controller) != true
+  spec is_needed = (old @copies).size > 0 and not (old self).has_table(update.controller)
 
   claim (succeeds and result == :not_needed) == not is_needed
   claim fails == (is_needed and any backup in old @copies { backup.refuses(update) })
   claim (succeeds and result == :repeated)
     == (is_needed and every backup in old @copies { backup.counts_as_repeat(update) })
   claim if fails or result != :applied { identical(self, old self) }
-  claim @lost == old @lost and @is_in == old @is_in and identical(@replacements, old @replacements)
-  claim if succeeds and is_needed {
-    every at, backup in @copies { backup.has_caught_up((old @copies)[at], update) }
+  claim if succeeds and is_needed { @has_caught_up(old self, update) }
+
+  // Until a table is in, the recovery follows it from one change to the next.
+  claim every parity: Parity {
+    every cell: List<Table<K, n>> {
+      every changed: Table<K, n> {
+        if succeeds
+            and (old self).stands_for(parity, cell)
+            and update.controller < cell.size
+            and not (old self).has_table(update.controller)
+            and update.describes(cell[update.controller], changed) {
+          @stands_for(parity, cell.with_item_at(update.controller, changed))
+        }
+      }
+    }
+  } by {
+    stands_after_update(old self, self, parity, cell, update, changed)
+  }
+
+  // Copies that have caught up with a table, and know of its rebuilds, take its next update.
+  claim every cell: List<Table<K, n>> {
+    every changed: Table<K, n> {
+      if (old self).has_histories_of(cell)
+          and (old self).is_level_with(cell)
+          and update.controller < cell.size
+          and update.describes(cell[update.controller], changed) {
+        succeeds
+      }
+    }
   }
 
   if @copies.is_empty() or @is_in.get(update.controller) == true { return :not_needed }
@@ -140,14 +196,6 @@ pub fn Recovery.apply(edit self, update: Update<K, n>) -> CatchUp fails UpdateRe
   }
 
   answer
-}
-
-spec fn Backup.refuses(self, update: Update<K, n>) -> Bool {
-  not @counts_as_repeat(update) and not @is_waiting_for(update)
-}
-
-spec fn Backup.has_caught_up(self, before: Backup<K, n>, update: Update<K, n>) -> Bool {
-  if before.is_waiting_for(update) { @has_applied(before, update) } else { identical(self, before) }
 }
 
 // Any other reason comes before a gap, since filling the gap wouldn't help.
@@ -179,9 +227,26 @@ pub fn Recovery.hand_in(edit self, survivor: Table<K, n>) fails RecoveryRefused 
   claim succeeds == (agrees and every backup in old @copies { backup.has_keys_of(survivor) })
   claim (fails :not_one_cell) == not is_awaited
   claim if fails { identical(self, old self) }
-  claim @lost == old @lost
-  claim if succeeds {
-    @is_in == (old @is_in).with_item_at(survivor.controller, true)
+  claim if succeeds { @has_taken(old self, survivor) }
+  claim every parity: Parity {
+    every cell: List<Table<K, n>> {
+      if succeeds
+          and (old self).stands_for(parity, cell)
+          and identical(survivor, cell[survivor.controller]) {
+        @stands_for(parity, cell)
+      }
+    }
+  } by {
+    stands_after_table(old self, self, parity, cell, survivor)
+  }
+
+  // A table that the copies have caught up with is never refused.
+  claim every cell: List<Table<K, n>> {
+    if is_awaited
+        and (old self).is_level_with(cell)
+        and identical(survivor, cell[survivor.controller]) {
+      succeeds
+    }
   }
 
   controller = survivor.controller

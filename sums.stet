@@ -122,25 +122,6 @@ spec fn Backup.has_applied(self, before: Backup<K, n>, update: Update<K, n>) -> 
     }
 }
 
-// The backup is `before` with one table's history and keys, and its values added to the sums.
-spec fn Backup.has_folded_in(self, before: Backup<K, n>, source: Table<K, n>) -> Bool {
-  @parity == before.parity
-    and @indexes.size == before.indexes.size
-    and (every other, index in @indexes {
-      other == source.controller or identical(index, before.indexes[other])
-    })
-    and @has_keys_of(source)
-    and @indexes[source.controller].history == source.history
-    and @slots.size == max(before.slots.size, source.entries.size)
-    and every slot in 0..@slots.size {
-      every k in 0..n {
-        @slots[slot][k]
-          == (if slot < before.slots.size { before.slots[slot][k] } else { 0 })
-            ^ source.share(@parity, slot, k)
-      }
-    }
-}
-
 // A table of this size has the slot that the change names.
 spec fn Change.fits(self, size: Int) -> Bool {
   match self {
