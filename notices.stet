@@ -31,6 +31,18 @@ pub fn Backup.accept(edit self, notice: Notice) -> Delivery fails RecoveryRefuse
     if succeeds and notice.shuts_out(update) { @supersedes(update) }
   }
 
+  // It's then a backup of the cell with its rebuilt tables, however the survivors have changed.
+  claim every cell: List<Table<K, n>> {
+    every now: List<Table<K, n>> {
+      if (old self).protects(cell) and notice.brings_up(old self, cell, now) {
+        succeeds and @is_backup_of(now)
+      }
+    }
+  } by {
+    prove (old self).is_ready_for(notice)
+    if succeeds { is_backup_after_notice(old self, self, notice, cell, now) }
+  }
+
   // It forgets no update and no notice.
   claim every update: Update<K, n> {
     (if (old self).counts_as_repeat(update) { @counts_as_repeat(update) })
@@ -130,6 +142,28 @@ spec fn Backup.differs_only_in_rebuilds_from(self, before: Backup<K, n>) -> Bool
     and every at, index in before.indexes {
       identical(@indexes[at].keys, index.keys)
         and index.history.lacks_only_rebuilds_of(@indexes[at].history)
+    }
+}
+
+// `now` holds just what `cell` does. Each table has the notice's history, or else is a survivor
+// whose rebuilds the backup knows of.
+pub spec fn Notice.brings_up<K: Key + Copy + Owned, n>(
+  self,
+  backup: Backup<K, n>,
+  cell: [Table<K, n>],
+  now: [Table<K, n>],
+) -> Bool {
+  is_whole_cell(now)
+    and cell.size == now.size
+    and @histories.size == now.size
+    and backup.indexes.size == now.size
+    and every at, each in now {
+      each.holds_same_as(cell[at])
+        and cell[at].history.lacks_only_rebuilds_of(each.history)
+        and (each.history == @histories[at]
+          or (each.history == backup.indexes[at].history
+            and each.history.knows_rebuilds_of(@histories[at])
+            and every lost in @lost { lost != at }))
     }
 }
 

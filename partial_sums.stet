@@ -9,6 +9,10 @@ pub spec fn Recovery.awaits(self, controller: Int) -> Bool {
     and every each in @lost { each != controller }
 }
 
+pub spec fn Recovery.awaits_none(self) -> Bool {
+  every controller in 0..@is_in.size { not @awaits(controller) }
+}
+
 pub spec fn Recovery.has_table(self, controller: Int) -> Bool {
   0 <= controller < @is_in.size and @is_in[controller]
 }
@@ -35,6 +39,21 @@ pub spec fn Recovery.has_histories_of(self, cell: [Table<K, n>]) -> Bool {
   cell.size == @is_in.size and every backup in @copies {
     every at, each in cell { backup.indexes[at].history == each.history }
   }
+}
+
+// `whole` is the cell with the rebuilt tables in their controllers' places.
+pub spec fn is_cell_with<K: Key + Copy + Owned, n>(
+  whole: [Table<K, n>],
+  cell: [Table<K, n>],
+  rebuilt: [Table<K, n>],
+) -> Bool {
+  whole.size == cell.size
+    and (every each in rebuilt {
+      each.controller < whole.size and identical(whole[each.controller], each)
+    })
+    and every at, kept in cell {
+      identical(whole[at], kept) or any each in rebuilt { each.controller == at }
+    }
 }
 
 // A replacement's side is the tables that are in (true), and a copy's is the rest (false). A copy

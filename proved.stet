@@ -5,8 +5,8 @@ must only panic explicitly
 import bytes { Bytes }
 import xxh
 import ./fusion {
-  Backup, Controller, ControllerCount, NotAWholeCell, Recovery, RecoveryRefused, Table, Update,
-  UpdateRefused,
+  Backup, Controller, ControllerCount, NotAWholeCell, Recovery, RecoveryRefused, Table,
+  TableAwaited, Update, UpdateRefused,
 }
 
 type Value = [u8; 16]
@@ -236,6 +236,55 @@ pub fn RecoveringCell.hand_in(edit self, controller: Controller) fails RecoveryR
 
   @recovery.hand_in(@tables[controller])
   @is_in[controller] = true
+}
+
+// Returns the tables with the rebuilt ones in their places, and the backups that survived.
+pub fn RecoveringCell.finish(self) -> (List<Table<Text, 16>>, List<Backup<Text, 16>>)
+    fails TableAwaited | RecoveryRefused {
+  claim succeeds == @recovery.awaits_none()
+  claim if succeeds {
+    result.0.size == @tables.size and result.1.size == @backups.size
+  }
+
+  claim if succeeds {
+    every at, each in result.0 { each.holds_same_as(@tables[at]) }
+  }
+
+  claim if succeeds {
+    every backup in result.1 { backup.is_backup_of(result.0) }
+  }
+
+  // Otherwise those could hold because the lost tables were still there.
+  claim if succeeds {
+    every at, each in result.0 {
+      each.history.rebuilt_at.size
+        == @tables[at].history.rebuilt_at.size + if @recovery.has_table(at) { 0 } else { 1 }
+    }
+  }
+
+  rebuilt = @recovery.finish()
+  var tables = copy @tables, backups = copy @backups
+  if rebuilt.tables.size > 0 { tables[rebuilt.tables[0].controller] = rebuilt.tables[0] }
+  if rebuilt.tables.size > 1 { tables[rebuilt.tables[1].controller] = rebuilt.tables[1] }
+  prove every at, each in tables {
+    if @recovery.has_table(at) {
+      identical(each, @tables[at])
+    } else {
+      any other in rebuilt.tables { identical(each, other) and other.controller == at }
+    }
+  } by {
+    prove not @recovery.awaits(at)
+  }
+
+  prove every at, each in tables { each.holds_same_as(@tables[at]) }
+  prove every backup in @backups { rebuilt.notice.brings_up(backup, @tables, tables) }
+  for at, edit backup in backups {
+    invariant every done in 0..at { backups[done].is_backup_of(tables) }
+
+    _ = backup.accept(rebuilt.notice)
+  }
+
+  (tables, backups)
 }
 
 // However large the table is, `put` hashes just the value and the key.

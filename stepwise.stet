@@ -280,20 +280,64 @@ fn Backup.fold_in(edit self, source: Table<K, n>) {
 
 // Rebuilds the parts that were lost. The recovery stays as it is, and can finish again.
 pub fn Recovery.finish(self) -> Rebuilt<K, n> fails TableAwaited | RecoveryRefused {
-  claim (fails TableAwaited { .. }) == any controller: Controller { @awaits(controller) }
+  claim (fails TableAwaited { .. }) == not @awaits_none()
   claim if succeeds {
     all_agree([], @copies) and are_rebuilt(result.tables, @lost, @copies)
   }
 
+  claim if succeeds {
+    result.backups.map(each => each.parity) == @replacements.map(each => each.parity)
+  }
+
+  // Each lost table comes back with exactly its keys and values.
+  claim every cell: List<Table<K, n>> {
+    if @awaits_none() and @is_level_with(cell) { succeeds and are_from(result.tables, cell) }
+  }
+
+  // A rebuilt backup has each table as it was handed in or rebuilt, and the notice has its history.
+  claim every cell: List<Table<K, n>> {
+    every whole: List<Table<K, n>> {
+      every at in 0..@replacements.size {
+        if succeeds and @is_level_with(cell) and is_cell_with(whole, cell, result.tables) {
+          result.backups[at].is_backup_of(whole)
+        }
+      }
+    }
+  } by {
+    replacement_is_whole(self, at, result.backups[at], cell, result.tables, whole)
+  }
+
+  claim if succeeds {
+    result.notice.lost == @lost
+      and result.notice.histories.size == @is_in.size
+      and every each in result.tables { result.notice.histories[each.controller] == each.history }
+  }
+
+  claim every cell: List<Table<K, n>> {
+    every at, each in cell {
+      if succeeds and @is_level_with(cell) and @has_table(at) {
+        result.notice.histories[at] == each.history
+      }
+    }
+  }
+
   if @awaited().first() is some(controller) { fail TableAwaited { controller } }
-  check_histories([], @copies)
 
   var remainders = @copies.map(backup => backup.slots)
-  tables = solve_tables(@lost, @copies, edit remainders)
-  var backups = copy @replacements
-  for edit backup in backups {
-    for each in tables { backup.fold_in(each) }
+  prove every cell: List<Table<K, n>> {
+    if @is_level_with(cell) {
+      all_agree([], @copies) and are_shares_of(remainders, @copies, cell, @lost)
+    }
+  } by {
+    is_ready_to_solve(self, cell, remainders)
   }
+
+  check_histories([], @copies)
+  tables = solve_tables(@lost, @copies, edit remainders)
+
+  // Just two parts can be lost, so a new backup lacks at most one table.
+  var backups = copy @replacements
+  if tables is [only] and backups.size == 1 { backups[0].fold_in(only) }
 
   either = if @copies.is_empty() { @replacements[0] } else { @copies[0] }
   var histories = either.indexes.map(index => index.history)

@@ -250,3 +250,138 @@ proof fn stands_after_table<K: Key + Copy + Owned, n>(
     changes_sides(before.replacements[at], backup, cell, before.is_in, true, survivor)
   }
 }
+
+// Once every survivor is in, a copy's side has just the lost tables.
+proof fn only_the_lost_are_left<K: Key + Copy + Owned, n>(
+  recovery: Recovery<K, n>,
+  parity: Parity,
+  cell: [Table<K, n>],
+  count: Int,
+  slot: Int,
+  k: Int,
+) {
+  require recovery.awaits_none(), recovery.is_in.size == cell.size, 0 <= count <= cell.size
+  decreases count
+  claim partial_sum(parity, cell, recovery.is_in, false, count, slot, k)
+    == share_of(cell[..count], recovery.lost.get(0), parity, slot, k)
+      ^ share_of(cell[..count], recovery.lost.get(1), parity, slot, k)
+
+  if count > 0 {
+    only_the_lost_are_left(recovery, parity, cell, count - 1, slot, k)
+    prove not recovery.awaits(count - 1)
+  }
+}
+
+proof fn is_ready_to_solve<K: Key + Copy + Owned, n>(
+  recovery: Recovery<K, n>,
+  cell: [Table<K, n>],
+  remainders: [List<[u8; n]>],
+) {
+  require recovery.awaits_none(), recovery.is_level_with(cell)
+  require identical(remainders, recovery.copies.map(backup => backup.slots))
+  claim all_agree([], recovery.copies)
+  claim are_shares_of(remainders, recovery.copies, cell, recovery.lost)
+
+  prove every backup in recovery.copies { backup.holds_side_of(cell, recovery.is_in, false) }
+  prove every backup in recovery.copies {
+    every at, each in cell {
+      backup.indexes[at].history.lacks_only_rebuilds_of(each.history) and backup.has_keys_of(each)
+    }
+  } by {
+    unfold backup.holds_side_of(cell, recovery.is_in, false)
+  }
+
+  prove every at, backup in recovery.copies {
+    every slot in 0..remainders[at].size {
+      every k in 0..n {
+        remainders[at][slot][k]
+          == share_of(cell, recovery.lost.get(0), backup.parity, slot, k)
+            ^ share_of(cell, recovery.lost.get(1), backup.parity, slot, k)
+      }
+    }
+  } by {
+    unfold backup.holds_side_of(cell, recovery.is_in, false)
+    only_the_lost_are_left(recovery, backup.parity, cell, cell.size, slot, k)
+  }
+}
+
+proof fn ends_with_all<K: Key + Copy + Owned, n>(
+  backup: Backup<K, n>,
+  cell: [Table<K, n>],
+  is_in: [Bool],
+) {
+  require backup.holds_side_of(cell, is_in, true), every flag in is_in { flag }
+  claim backup.is_backup_of(cell)
+
+  unfold backup.holds_side_of(cell, is_in, true)
+  prove every slot in 0..backup.slots.size {
+    every k in 0..n {
+      backup.slots[slot][k] == weighted_sum(backup.parity, cell, slot, k)
+    }
+  } by {
+    one_side_has_all(backup.parity, cell, is_in, true, cell.size, slot, k)
+  }
+}
+
+// With the rebuilt table folded in, if there is one, a replacement is a backup of the whole cell.
+proof fn replacement_is_whole<K: Key + Copy + Owned, n>(
+  recovery: Recovery<K, n>,
+  at: Int,
+  backup: Backup<K, n>,
+  cell: [Table<K, n>],
+  rebuilt: [Table<K, n>],
+  whole: [Table<K, n>],
+) {
+  require recovery.awaits_none(), recovery.is_level_with(cell), 0 <= at < recovery.replacements.size
+  require are_rebuilt(rebuilt, recovery.lost, recovery.copies), is_cell_with(whole, cell, rebuilt)
+  require if rebuilt.size == 1 {
+    backup.has_folded_in(recovery.replacements[at], rebuilt[0])
+  } else {
+    identical(backup, recovery.replacements[at])
+  }
+
+  claim backup.is_backup_of(whole)
+
+  before = recovery.replacements[at]
+  prove before.holds_side_of(cell, recovery.is_in, true)
+  prove every other, flag in recovery.is_in {
+    flag or (rebuilt.size == 1 and rebuilt[0].controller == other)
+  } by {
+    prove not recovery.awaits(other)
+  }
+
+  if rebuilt.size == 1 {
+    changes_sides(before, backup, cell, recovery.is_in, true, rebuilt[0])
+    prove identical(whole, cell.with_item_at(rebuilt[0].controller, rebuilt[0]))
+    ends_with_all(backup, whole, recovery.is_in.with_item_at(rebuilt[0].controller, true))
+  } else {
+    prove identical(whole, cell)
+    ends_with_all(backup, whole, recovery.is_in)
+  }
+}
+
+// Rebuilding a table changes no sum, so a backup that has accepted is one of the rebuilt tables.
+proof fn is_backup_after_notice<K: Key + Copy + Owned, n>(
+  before: Backup<K, n>,
+  after: Backup<K, n>,
+  notice: Notice,
+  cell: [Table<K, n>],
+  now: [Table<K, n>],
+) {
+  require before.protects(cell), notice.brings_up(before, cell, now)
+  require after.differs_only_in_rebuilds_from(before), after.has_heard(notice)
+  require every at, index in after.indexes {
+    index.history == before.indexes[at].history or index.history == notice.histories[at]
+  }
+
+  claim after.is_backup_of(now)
+
+  prove every at, each in now { after.indexes[at].history == each.history }
+  prove every slot in 0..after.slots.size {
+    every k in 0..n {
+      after.slots[slot][k] == weighted_sum(after.parity, now, slot, k)
+    }
+  } by {
+    same_tables_have_same_sum(after.parity, now, cell, slot, k)
+  }
+}
