@@ -25,7 +25,7 @@ fn main() {
 }
 ```
 
-demo/main.stet is a longer example. A key is any type that a Map accepts and `bytes` can write, so a type of your own needs `is Bytes`. All of a cell's values have the same number of bytes. The package does no input or output. To send an `Update`, a `Table` or a `Backup` to another machine, use `bytes.encode` and `bytes.try_decode`, over a link that has its own checksum. Saved bytes need one too, since damaged ones may still decode.
+demo/main.stet is a longer example. A key is any type that a Map accepts and `bytes` can write, so a type of your own needs `is Bytes`. All of a cell's values have the same number of bytes. The package does no input or output. To send an `Update`, a `Table`, a `Backup`, a `Recovery` or a `Notice` to another machine, use `bytes.encode` and `bytes.try_decode`, over a link that has its own checksum. Saved bytes need one too, since damaged ones may still decode.
 
 | Call | What it does |
 |-|-|
@@ -40,9 +40,73 @@ demo/main.stet is a longer example. A key is any type that a Map accepts and `by
 
 ### Across machines
 1. **Send each update along a chain:** from its controller to one backup, and from there to the other, which acknowledges it. Each sender keeps the update until then, and sends it again as needed. That way, if controllers are lost, the second backup can always catch up with the first.
-2. **Before a recovery,** pause changes, and deliver what the survivors have kept. Then give the backups no more updates until the new ones are installed. A late one from a lost table would be acknowledged, and then overwritten. `:disagreement` names a controller whose updates haven't all arrived or differ among the survivors, or whose table has already been replaced. If only one table is lost, you can instead leave out a backup that lags, and it's rebuilt too.
-3. **After a recovery,** install the rebuilt tables and *both* backups, since those now refuse late updates from the lost tables. A machine that saves its part has to save the new one at once. Install the backups before a rebuilt table makes a change. If you recovered again from the old backups, they couldn't tell the two rebuilt tables apart, and the second would be like one that started from a saved table.
+2. **Before `recover`,** pause changes, and deliver what the survivors have kept. Then give the backups no more updates until the new ones are installed. A late one from a lost table would be acknowledged, and then overwritten. `:disagreement` names a controller whose updates haven't all arrived or differ among the survivors, or whose table has already been replaced. If only one table is lost, you can instead leave out a backup that lags, and it's rebuilt too.
+3. **After `recover`,** install the rebuilt tables and *both* backups, since those now refuse late updates from the lost tables. A machine that saves its part has to save the new one at once. Install the backups before a rebuilt table makes a change. If you recovered again from the old backups, they couldn't tell the two rebuilt tables apart, and the second would be like one that started from a saved table.
 4. **If installing is cut short,** recover again from what the machines now have. A backup that wasn't reached is still good, as long as no rebuilt table has made a change.
+
+### Recovering while the cell runs
+`recover` needs the whole cell stopped, and on one machine. A `Recovery` instead visits one controller at a time, and is about as large as the two backups. It replaces nothing that survived.
+
+```stet
+import bytes
+import robots/fusion { Backup, Recovery, Table }
+
+fn main() {
+  var tables = List.filled_by(4, at => Table<Text, 2>.new(at, 4, Random.bytes(8).load_le64(0)))
+  _ = tables[0].put("elbow", [4, 5])
+  var chain: List<Backup<Text, 2>> = [Backup.new(:plain, tables), Backup.new(:weighted, tables)]
+
+  // Controllers 0 and 1 are lost, with no updates on their way. The others keep theirs from now on,
+  // and we begin with copies of the backups.
+  tables.remove_range(0, 2)
+  var message = bytes.encode(Recovery.begin(4, [0, 1], chain))
+
+  for edit survivor in tables {
+    // The cell keeps running.
+    kept = [survivor.put("belt", [7, 0])]
+    for edit backup in chain { _ = backup.apply(kept[0]) }
+
+    // The recovery arrives at this controller, catches up with its table, and moves on.
+    var recovery = bytes.try_decode<Recovery<Text, 2>>(message) else panic("damaged")
+    for update in kept { _ = recovery.apply(update) }
+    recovery.hand_in(survivor)
+    message = bytes.encode(recovery)
+  }
+
+  // The backups accept the notice in the chain's order, and only then do the tables go into use.
+  rebuilt = (bytes.try_decode<Recovery<Text, 2>>(message) else panic("damaged")).finish()
+  for edit backup in chain { _ = backup.accept(rebuilt.notice) }
+  tables = rebuilt.tables + tables
+  Console.print("{tables[0].entries["elbow"].map(byte => Int(byte))}")  // [4, 5]
+}
+```
+
+| Call | What it does |
+|-|-|
+| `Recovery.begin(controller_count, lost, copies)` | Begins with the lost controllers and copies of the surviving backups, or fails with `:too_many_lost` or `:not_one_cell`. |
+| `awaited()`, `slot_count()` | List the controllers whose tables it still needs, and say how large it is. |
+| `apply(update)` | Lets the copies catch up. It returns `:applied`, `:repeated` or `:not_needed`, or fails with `UpdateRefused`. **None of these acknowledges the update.** |
+| `hand_in(table)` | Takes account of a survivor. It fails with `:not_one_cell` if that isn't awaited, `:disagreement` if a copy has other updates from it, or `:damaged` if a copy has other keys. |
+| `finish()` | Returns the rebuilt `tables` and `backups`, and a `notice`. It fails with `TableAwaited`, or with a `RecoveryRefused` of `:disagreement` or `:damaged`. |
+| A backup's `accept(notice)` | Accepts with `:applied` or `:repeated`, or fails with `:disagreement`, or with `:not_one_cell` if the cell is of another size. |
+
+A call that's refused changes nothing, so you can try again.
+
+Across machines, send updates along the chain as above, and run one recovery at a time. Once you've called a part lost, keep it out of use. If a backup is lost, the other is *the first backup* from then on, and goes on applying updates. Nothing is acknowledged until there are two again, so the senders keep every update for the new one.
+
+1. **Start keeping updates,** even once they're acknowledged, before you copy either backup. That includes those that are unacknowledged now. Each surviving controller keeps its own until its table is in. The first backup's machine keeps the lost tables' until step 6.
+2. **Begin with new copies** of the surviving backups, made at any moments after that. Then `apply` the lost tables' updates that the first backup has kept, in order.
+3. **Visit each controller that's awaited.** `apply` the updates that it has kept, in order, and `hand_in` its table before the next change.
+4. **Finish.** If that rebuilds one backup, wait until the surviving one has caught up with it, so that its `history(controller)` has at least the same `count` for each controller. Otherwise the new one could have an update that nobody is left to send to the other.
+5. **Give the notice to the first backup,** and to the second only once the first has accepted. In the other order, the first could apply a late update that the second has shut out, and they'd never agree again. A machine that saves its backup has to save it before it answers.
+6. **Put the rebuilt parts into use,** once every surviving backup has accepted. A machine that saves its part has to save the new one at once. A rebuilt backup joins the *end* of the chain, whichever its parity, and takes updates only from the machine before it. The senders send what they've kept again, as usual.
+
+If something goes wrong:
+- **The first backup refuses the notice.** Most likely, a lost table's late update got there before it. Don't give it to the second. Begin again, and the new table will have that update.
+- **The second backup refuses it.** It lacks an update from the lost table that's named. Deliver what the first has kept, which it still takes, and give the notice again.
+- **The notice is cut short, or its answer is lost.** Repeat step 5 with the same notice. A backup that has it says `:repeated`.
+- **The recovery or its results are lost, or another part is, or you abandon it.** Drop its notice, and any rebuilt part that isn't yet in use, and begin again at step 1. That's safe even if a backup has accepted the notice. A part that's already in use is now a survivor.
+- **The first backup is lost after a notice was sent.** Before you begin again, make sure that no abandoned notice can still arrive, as by closing its connections. It could shut out the table that you rebuild next.
 
 ### Starting from a saved table
 A saved table may be behind the backups, and would then give its next changes numbers that are taken. So before it makes a change:

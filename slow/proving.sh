@@ -7,6 +7,12 @@ add_package
 cp "$readme_example" src/main.stet
 step stet prove deps
 
+new_program stepwise
+add_package
+cp "$stepwise_example" src/main.stet
+releases_and_prints '[4, 5]'
+step stet prove deps
+
 new_program own_key
 cp "$package/test/users/own_key.stet.txt" src/main.stet
 add_package

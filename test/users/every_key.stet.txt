@@ -1,7 +1,7 @@
 // Makes each of the package's calls, with each kind of key.
 import bytes { Bytes }
 import xxh
-import robots/fusion { Backup, Table }
+import robots/fusion { Backup, Recovery, Table }
 
 data Joint is Bytes { arm: u8, name: Text, side: Char? = none }
 
@@ -39,6 +39,15 @@ fn lose_and_recover<K: Bytes<bytes.Anywhere> + Key + Copy + Owned, n>(kept: K, r
   tables.clear()
   fusion.recover(edit tables, edit backups)
   if tables[0].entries != Map.of_pairs([(kept, [u8(2); n])]) { panic("wrong table") }
+
+  var recovery = Recovery.begin(1, [], [backups[0]])
+  if recovery.awaited() != [0] or recovery.slot_count() != 1 { panic("wrong recovery") }
+  _ = recovery.apply(tables[0].put(removed, [3; n]))
+  recovery.hand_in(tables[0])
+  backups = sent(recovery).finish().backups
+  rebuilt = Recovery.begin(1, [0], backups).finish()
+  _ = backups[0].accept(sent(rebuilt.notice))
+  if rebuilt.tables[0].entries != tables[0].entries { panic("wrong table, stepwise") }
 }
 
 fn main() {

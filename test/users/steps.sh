@@ -7,9 +7,12 @@ scratch=$(mktemp -d)
 trap 'rm -rf "$scratch"' EXIT
 log=$scratch/log
 
-# The example is taken from README.md, so that what's tried is what users copy.
+# The examples are taken from README.md, so that what's tried is what users copy.
+example() { awk -v n="$1" '/^```/ { on = /stet$/ && ++seen == n; next } on' README.md; }
 readme_example=$scratch/example.stet
-sed -n '/^```stet$/,/^```$/p' README.md | grep -v '^```' > "$readme_example"
+stepwise_example=$scratch/stepwise.stet
+example 1 > "$readme_example"
+example 2 > "$stepwise_example"
 
 fail() {
   cat "$log"
