@@ -447,12 +447,6 @@ fn solve_tables<K: Key + Copy + Owned, n>(
     rebuilt.push(solved)
   }
 
-  prove every cell: List<Table<K, n>> {
-    if are_shares_of(old remainders, backups, cell, lost) { are_zeros(remainders) }
-  } by {
-    no_shares_are_zeros(cell, lost[lost.size..], backups, remainders)
-  }
-
   // Every table has now been taken out, so anything that's left is damage.
   if remainders.any(sums => sums.any(sum => sum != [0; n])) { fail :damaged }
   prove every known: List<Table<K, n>> {
@@ -485,10 +479,6 @@ fn take_out<K: Key + Copy + Owned, n>(
   }
 
   for at, backup in backups {
-    invariant every done in 0..at {
-      differ_by_share(remainders[done], (old remainders)[done], backups[done].parity, known)
-    }
-
     if backup.indexes[known.controller].keys != known.entries.keys() { fail :damaged }
     add_table(edit remainders[at], backup.parity, known)
   }

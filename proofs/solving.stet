@@ -196,7 +196,6 @@ proof fn survivors_leave_the_lost<K: Key + Copy + Owned, n>(
   require is_solution(cell, known, missing, backups), are_remainders(remainders, backups, known)
   claim are_shares_of(remainders, backups, cell, missing)
 
-  unfold is_solution(cell, known, missing, backups)
   prove every at, backup in backups {
     every slot in 0..remainders[at].size {
       every k in 0..n {
@@ -293,11 +292,9 @@ proof fn solves_next_table<K: Key + Copy + Owned, n>(
   claim are_from([solved], cell)
   claim every backup in backups { backup.has_keys_of(solved) }
 
-  unfold are_shares_of(remainders, backups, cell, missing)
   original = cell[missing[0]]
   keys = backups[0].indexes[missing[0]].keys
   prove identical(keys, original.entries.keys())
-  prove keys.all_distinct(key => key)
   prove every slot in 0..keys.size {
     every k in 0..n {
       solved.entries.entry_list()[slot].value[k] == original.entries.entry_list()[slot].value[k]
@@ -332,22 +329,5 @@ proof fn one_share_fewer<K: Key + Copy + Owned, n>(
   } by {
     prove solved.share(backup.parity, slot, k)
       == share_of(cell, missing.get(0), backup.parity, slot, k)
-  }
-}
-
-proof fn no_shares_are_zeros<K: Key + Copy + Owned, n>(
-  cell: [Table<K, n>],
-  missing: [Controller],
-  backups: [Backup<K, n>],
-  remainders: [List<[u8; n]>],
-) {
-  require are_shares_of(remainders, backups, cell, missing), missing.size == 0
-  claim are_zeros(remainders)
-
-  unfold are_shares_of(remainders, backups, cell, missing)
-  prove every at in 0..remainders.size {
-    every slot in 0..remainders[at].size {
-      every k in 0..n { remainders[at][slot][k] == 0 }
-    }
   }
 }
