@@ -269,8 +269,10 @@ pub fn Recovery.hand_in(edit self, survivor: Table<K, n>) fails RecoveryRefused 
 // Gives a backup a table's history and keys, and adds its values to the sums. If they were there
 // already, that takes them out.
 fn Backup.fold_in(edit self, source: Table<K, n>) {
-  proved require source.controller < @indexes.size,
-    @indexes[source.controller].keys.size <= source.entries.size
+  proved require source.controller < @indexes.size
+
+  // As a `proved require`, this would stop a user's release, as `complete_backups` explains.
+  require @indexes[source.controller].keys.size <= source.entries.size
   claim @has_folded_in(old self, source)
 
   @indexes[source.controller] = KeyIndex { history: source.history, keys: source.entries.keys() }

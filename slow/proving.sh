@@ -10,7 +10,6 @@ step stet prove deps
 new_program stepwise
 add_package
 cp "$stepwise_example" src/main.stet
-releases_and_prints '[4, 5]'
 step stet prove deps
 
 new_program own_key

@@ -9,7 +9,7 @@ add_package
 cp "$readme_example" src/main.stet
 builds_and_prints '[4, 5]'
 cp "$stepwise_example" src/main.stet
-builds_and_prints '[4, 5]'
+releases_and_prints '[4, 5]'
 
 new_program imports_first
 cp "$readme_example" src/main.stet
