@@ -5,11 +5,13 @@
 new_program proves_its_packages
 add_package
 cp "$readme_example" src/main.stet
+releases_and_prints '[4, 5]'
 step stet prove deps
 
 new_program stepwise
 add_package
 cp "$stepwise_example" src/main.stet
+releases_and_prints '[4, 5]'
 step stet prove deps
 
 new_program own_key

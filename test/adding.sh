@@ -1,6 +1,6 @@
 #!/bin/sh
-# Adds the package to new programs as README.md says, and builds and releases them. Stet checks a
-# package again in each user's program, and that can fail although the project's own proofs pass.
+# Adds the package to new programs as README.md says, and builds them. Stet checks a package again
+# in each user's program, and that can fail although the project's own proofs pass.
 # With an empty cache the first add takes about a minute, but the gate has to notice if it fails.
 . test/users/steps.sh
 
@@ -9,13 +9,12 @@ add_package
 cp "$readme_example" src/main.stet
 builds_and_prints '[4, 5]'
 cp "$stepwise_example" src/main.stet
-releases_and_prints '[4, 5]'
+builds_and_prints '[4, 5]'
 
 new_program imports_first
 cp "$readme_example" src/main.stet
 add_package
 builds_and_prints '[4, 5]'
-releases_and_prints '[4, 5]'
 
 new_program own_key
 cp "$package/test/users/own_key.stet.txt" src/main.stet
