@@ -155,6 +155,14 @@ sums.stet says what it means to be *a backup of* some tables: it has each table'
 
 **Both together.** proved.stet has a cell that makes the real calls, and delivers each update to both backups. After any run of changes and losses of two parts, nothing has been refused, and each table holds just what was put in it. That includes a recovery that's only partly installed before the next one.
 
+**Stepwise recovery.** partial_sums.stet says what it means for a recovery to *stand for* some tables, each as it was handed in, or else as a copy knows it.
+- It begins just when the parts are of one cell, and at most two are lost. Each copy then stands for the tables that it was a backup of, and goes on doing so as it takes their updates, and as they're handed in.
+- It has at most twice as many value slots as the largest table that it stands for.
+- A table is taken just when it's awaited, and has each copy's keys and history, apart from rebuilds that the copy missed. An update that's needed is refused just when a copy would refuse it, and otherwise goes to each copy that lacks it. A step or a notice that's refused, repeated or not needed changes nothing.
+- It can't finish while a table is awaited, or if the copies' histories disagree. Once the survivors are in and the copies stand for the same tables, it does. Each lost table then has exactly its keys and values, and a rebuilt backup is a backup of the tables as they were handed in or rebuilt.
+- A backup takes a new notice only if it has just the rebuilt tables' update counts and hashes. It keeps all its keys, values and updates, and calls the lost tables' later ones `:superseded`. The notice is then a repeat, whatever updates and notices follow.
+- proved.stet makes the real calls here too. Its tables change between any two steps, and each update goes at once to the surviving backups and the recovery. No update or awaited table is refused, the lost tables come back exactly, and the surviving backups accept the notice and are then backups of the live tables.
+
 **Work**
 - Applying an update takes at most two multiply-and-adds of a value.
 - `put` hashes at most twice, and only its value or its key. `remove` hashes neither. The rest of an update's work is only tested.
@@ -164,7 +172,7 @@ sums.stet says what it means to be *a backup of* some tables: it has each table'
 - No index or arithmetic in the package can panic, short of 2^56 updates to one table. `Table.new` does if the controller isn't in the cell.
 
 ### Where the proofs stop
-- They're checked for the key types and value sizes that this project uses: u32, Int and Text, and several sizes from 1 to 65,536 bytes. The cell in proved.stet has Text keys and values of 16 bytes.
+- They're checked for the key types and value sizes that this project uses: u32, Int and Text, and several sizes from 1 to 65,536 bytes. The cells in proved.stet have Text keys and values of 16 bytes.
 - The limit on `put`'s hashing is proved in proved.stet, for those three key types. A key type of your own may do more hashing as it's encoded.
 - Recovery is proved right for survivors that hold the same changes, but all that it can compare is counts and hashes. That those are equal only if the changes are is left to the hash, and is only tested.
 - They're about values in memory. Sending and saving them, and keeping an update until it's acknowledged, are only tested.
@@ -172,12 +180,15 @@ sums.stet says what it means to be *a backup of* some tables: it has each table'
 ## What's only tested
 - **That different changes get different hashes, and the same changes the same.** tests/digests.tests changes each bit of a value and each byte of a key. tests/logged.tests restarts tables at random, and compares every answer with a model that keeps whole logs.
 - **That no acknowledged update is lost** on a network that loses, repeats and reorders updates, when they're sent as described above, even if installing a recovery is cut short several times running.
-- **The bytes of updates, tables and backups.** tests/formats.tests pins them and the hash's value, so that builds keep agreeing with each other and with what's been saved.
-- Which reason a refused recovery gives, and the `:unknown_table`, `:out_of_order` and `:damaged` of a refused update.
+- **That the steps for recovering while the cell runs lose no acknowledged update.** tests/running.tests follows them on such a network, while parts are lost and recoveries are abandoned at any point.
+- **That both kinds of recovery give the same bytes** if nothing changes meanwhile, and refuse the same disagreements. tests/recovery.tests and tests/logged.tests run both.
+- That a stepwise recovery's bytes are at most a tenth more than the two backups' in a large cell. test/stepwise.stet checks that at each step, with 255 controllers.
+- **The bytes of updates, tables, backups, recoveries and notices.** tests/formats.tests pins them and the hash's value, so that builds keep agreeing with each other and with what's been saved.
+- Which reason a refused recovery or notice gives, which controller or update it names, and the `:unknown_table`, `:out_of_order` and `:damaged` of a refused update.
 - **That an update takes no longer in a large table,** apart from the occasional growth of a List or a Map. test/work.stet times each kind of change, on the table and both backups, with 10 to 100,000 keys.
 - That a backup's bytes don't grow with the number of updates.
 - **That a program can add the package, and be built and released.** test/adding.sh builds and runs the examples above, and programs with several other kinds of key. slow/proving.sh, which is run by hand, releases them all, and runs `stet prove deps`.
 - The optimized build, with its real vector instructions. test/largest.stet loses every pair in a cell of 255.
 
 ## What's checked at run time
-Each recovery checks that the tables add up to the surviving backups. With a backup to spare, that catches a damaged one. With none to spare, damaged keys and values can go unnoticed. So can damage that reached both backups, from an update or from the table that made it.
+Each recovery, of either kind, checks that the tables add up to the surviving backups. With a backup to spare, that catches a damaged one. With none to spare, damaged keys and values can go unnoticed. So can damage that reached both backups, from an update or from the table that made it.
