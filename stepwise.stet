@@ -64,7 +64,7 @@ pub fn Recovery.begin(
   }
 
   claim if succeeds {
-    every backup in result.copies {
+    result.copies.size == (old copies).size and every backup in result.copies {
       any given in old copies { identical(backup, given) }
     }
   }
@@ -126,6 +126,8 @@ pub fn Recovery.awaited(self) -> List<Controller> {
 
 // The number of value slots that the recovery holds.
 pub fn Recovery.slot_count(self) -> Int {
+  claim result == (@copies + @replacements).sum(backup => backup.slots.size)
+
   // It's at most twice the largest table's size, even if the copies are from different moments.
   claim every first: List<Table<K, n>> {
     every second: List<Table<K, n>> {
