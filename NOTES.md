@@ -1,27 +1,29 @@
 # Notes
 
 ## Open questions
-- **Is it all right that beginning a stepwise recovery also takes the cell's size?** The ticket gives it only the copies and the lost controllers. With both backups lost, those don't say which tables are awaited, so here the caller always gives the size.
+- **Is it all right that a join has to be finished on the survivors before I can recover?** Half-joined parts have the very bytes of parts from cells of different sizes, which recovery refuses as `:not_one_cell`, and a cell that nobody joins keeps its answers. The survivors can always finish the join, even without the newcomer, and README.md says how.
 
 ## What must always hold
 1. Whichever two tables I lose, I get back exactly their acknowledged keys and values. An update is acknowledged once both backups have applied it, and I keep it until then. A backup counts as one of the two losses, but not just because an earlier recovery wasn't installed on it.
 2. A backup never holds more value slots than the largest table.
-3. Delivering an update or a notice again changes nothing, and it's called a repeat however late it comes.
+3. Delivering an update, a notice or an admission again changes nothing, and it's called a repeat however late it comes, even if the cell has grown since.
 4. Recovery refuses survivors that haven't seen the same updates, even with equal counts and no backup to spare, and doesn't hand me a wrong table.
-5. An update, a recovery, a step of one or a notice that's refused changes nothing.
+5. An update, a recovery, a step of one, a notice or an admission that's refused changes nothing.
 6. An update costs a backup the same parity work, and its table the same hashing, however large the tables are. A backup doesn't grow with the number of updates.
 7. Once a recovery's backups are installed, or the surviving ones have accepted its notice, a late update from a table that I've lost can't spoil the one that took its place. I see to that before a rebuilt table makes a change.
 8. Restarting from a saved table never makes recovery hand me contents that the table never had.
 9. A backup never applies an update that follows changes other than the ones it has.
 10. Updates, tables, backups, stepwise recoveries and notices that one build saved or sent mean the same to the next, and the same changes get the same hash.
 11. My keys have to be ones that `bytes` can write, even in a cell that never saves or sends anything.
-12. I can add the package as README.md says, and build on it, with no step failing. Adding it reports nothing as not proved, whether or not my program imports it yet, and whatever my keys are.
+12. I can add the package as README.md says, and build and release my program, with no step failing. Adding it reports nothing as not proved, whether or not my program imports it yet, and whatever my keys are.
 13. Until it finishes, a stepwise recovery holds at most twice as many value slots as the largest table it has known of, however many controllers or updates there are.
 14. If I follow README.md's steps for a stepwise recovery, no acknowledged update is lost, however changes and deliveries fall between them, even if I abandon it and begin again.
 15. If nothing changes meanwhile, a stepwise recovery leaves me exactly the tables and backups that `recover` gives.
 16. Checksums are my job, on all the bytes that I save or send. The package adds none, and damaged bytes may still decode.
+17. After both steps of a join, every table and backup has the same bytes as if the newcomer had been there from the start.
+18. Joining changes no older table's keys, values or history, and no backup's slots. The older controllers keep changing their tables throughout.
 
-Rules 4, 8 and 9 rest on a hash, and README.md says how rarely it misses. Rule 1 rests on README.md's steps for recovering across machines, and for starting from a saved table or backup.
+Rules 4, 8 and 9 rest on a hash, and README.md says how rarely it misses. Rule 1 rests on README.md's steps for recovering across machines, for a loss during a join, and for starting from a saved table or backup.
 
 ## Other rules
 - A `put` of the value that a key already has is still an update, and has to be delivered.
@@ -39,3 +41,5 @@ Rules 4, 8 and 9 rest on a hash, and README.md says how rarely it misses. Rule 1
 - A notice with nothing to teach a backup is a repeat even the first time, as when only the other backup was lost.
 - A backup also refuses a new notice if it knows the rebuilt table to have been replaced, or if it missed a survivor's earlier rebuild and has since applied a late update from the table that was lost then.
 - A notice whose rebuilds a backup has at the same counts, but after different changes, is refused only until the rebuilt table's next update. After that it's called a repeat, since backups keep no log.
+- A notice from before a join is only ever a repeat. If the backup hadn't accepted it by then, it's refused as `:not_one_cell`, unless it has nothing to teach.
+- A backup doesn't know which controllers joined later. So admitting the empty table of one that was there from the start is a repeat too, if that table is the last of its own cell.
