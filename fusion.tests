@@ -76,3 +76,10 @@ test "a stepwise recovery finds wrong keys as they're handed in, and wrong value
     expect recovery == before
   }
 }
+
+test "a newcomer that counts no changes, but has an entry or a digest, isn't admitted" {
+  var backup = Backup.new(:plain, [Table<Int, 1>.new(0, 1, nonce: 7)])
+  var damaged = Table<Int, 1>.new(1, 2, nonce: 8)
+  if each(true, false) { damaged.entries[5] = [1] } else { damaged.history.digest = 1 }
+  expect backup.admit(damaged) fails :not_one_cell
+}

@@ -2,13 +2,15 @@
 
 part of fusion
 
+// A backup also gives these reasons for refusing a notice or a newcomer.
 pub type RecoveryRefused =
   // More than two of the cell's tables and backups are missing.
   | too_many_lost
-  // A table or a backup was given twice, or they're from cells of different sizes.
+  // A table or a backup was given twice, or they're from cells of different sizes. Or a newcomer's
+  // table has been used, or isn't the next and last of the cell.
   | not_one_cell
   // The survivors haven't all seen the same updates from this controller, or its table is one that
-  // a recovery has since replaced.
+  // a recovery has since replaced. Or a newcomer's number belongs to another table.
   | disagreement(Controller)
   // The survivors have seen the same updates, but their keys or values don't fit together.
   | damaged

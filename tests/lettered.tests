@@ -1,4 +1,4 @@
-// Helpers for the tests of a stepwise recovery: a cell with letters for keys, and values of a byte.
+// Helpers for other tests: a cell with letters for keys, and values of a byte.
 import bytes { Bytes }
 import fusion { Backup, Controller, Rebuilt, Recovery, Table, Update }
 
@@ -7,8 +7,8 @@ pub const weighted = 1
 
 pub data Cell { tables: List<Table<Text, 1>>, backups: List<Backup<Text, 1>> }
 
-pub fn Cell.new() -> Cell {
-  tables = List.filled_by(4, at => Table<Text, 1>.new(at, 4, nonce: u64(100 + at)))
+pub fn Cell.new(size: Int = 4) -> Cell {
+  tables = List.filled_by(size, at => Table<Text, 1>.new(at, size, nonce: u64(100 + at)))
   var cell = Cell { backups: [Backup.new(:plain, tables), Backup.new(:weighted, tables)], tables }
   _ = cell.put(0, "a", 1)
   _ = cell.put(0, "e", 5)
@@ -31,7 +31,7 @@ pub fn Cell.put(edit self, controller: Int, key: Text, value: u8) -> Update<Text
 }
 
 pub fn Cell.begin(self, lost: [Controller]) -> Recovery<Text, 1> {
-  Recovery.begin(4, lost, @backups)
+  Recovery.begin(@tables.size, lost, @backups)
 }
 
 // Hands in the tables that are awaited, and finishes.

@@ -1,0 +1,124 @@
+// A new controller joins a running cell.
+import bytes
+import fusion { Backup, RecoveryRefused, Table, max_controllers }
+import ./lettered { Cell, plain, sent, weighted }
+
+fn newcomer(controller: Int) -> Table<Text, 1> {
+  Table.new(controller, controller + 1, nonce: u64(100 + controller))
+}
+
+// Takes both steps.
+fn join(edit cell: Cell) {
+  empty = newcomer(cell.tables.size)
+  for edit backup in cell.backups { expect backup.admit(sent(empty)) == :applied }
+  for edit older in cell.tables { older.grow_cell_to(empty.controller_count) }
+  cell.tables.push(empty)
+}
+
+fn put_three(edit cell: Cell) {
+  _ = cell.put(4, "x", 7)
+  _ = cell.put(4, "y", 8)
+  _ = cell.put(4, "z", 9)
+}
+
+fn slot_counts(cell: Cell) -> List<Size> { cell.backups.map(backup => backup.slot_count()) }
+
+fn encoded(cell: Cell) -> List<u8> { bytes.encode((cell.tables, cell.backups)) }
+
+fn expect_refusal(cell: Cell, stranger: Table<Text, 1>, reason: RecoveryRefused) {
+  for before in cell.backups {
+    var backup = copy before
+    _ = backup.admit(stranger) catch refusal {
+      expect refusal == reason and bytes.encode(backup) == bytes.encode(before)
+      continue
+    }
+
+    panic("the table should have been refused")
+  }
+}
+
+test "after a join, a cell is as if the newcomer had been there from the start" {
+  var cell = Cell.new(), always_five = Cell.new(5)
+  join(edit cell)
+  expect slot_counts(cell) == [2, 2] and encoded(cell) == encoded(always_five)
+
+  put_three(edit cell)
+  put_three(edit always_five)
+  expect slot_counts(cell) == [3, 3] and encoded(cell) == encoded(always_five)
+  expect cell.after_losing([0, 4]) == ["a=01 e=05", "x=07 y=08 z=09"]
+}
+
+test "the older tables keep changing between the steps of a join" {
+  var cell = Cell.new()
+  expect cell.backups[plain].admit(newcomer(4)) == :applied
+  _ = cell.put(2, "c", 9)
+  expect cell.backups[weighted].admit(newcomer(4)) == :applied
+  cell.tables[3].grow_cell_to(5)
+  cell.deliver(cell.tables[3].remove("d") else panic("the key was put"))
+  for at in 0..3 { cell.tables[at].grow_cell_to(5) }
+  cell.tables.push(newcomer(4))
+  expect cell.after_losing([2, 3]) == ["c=09", "f=06"]
+}
+
+test "an admission is a repeat however late, and a disagreement with another nonce" {
+  var cell = Cell.new()
+  join(edit cell)
+  put_three(edit cell)
+  if each(false, true) { cell = cell.recovered_at_once([4]) }
+  if each(false, true) { join(edit cell) }
+
+  before = encoded(cell)
+  for edit backup in cell.backups { expect backup.admit(newcomer(4)) == :repeated }
+  expect encoded(cell) == before
+  expect_refusal(cell, Table.new(4, 5, nonce: 7), :disagreement(4))
+}
+
+test "a table that skips a number, isn't its cell's last or has changed isn't admitted" {
+  var cell = Cell.new(), used = newcomer(4)
+  put = used.put("x", [7])
+  _ = used.remove("x")
+  for stranger in [newcomer(5), Table<Text, 1>.new(4, 6, nonce: 104), used] {
+    expect_refusal(cell, stranger, :not_one_cell)
+  }
+
+  for edit backup in cell.backups { expect backup.apply(put) fails :unknown_table }
+}
+
+test "a table that has been rebuilt isn't admitted, though it never changed" {
+  expect_refusal(Cell.new(), Cell.new(5).recovered_at_once([4]).tables[4], :not_one_cell)
+}
+
+test "a table that isn't of one cell is refused before its number is looked up" {
+  cell = Cell.new(5)
+  nonce: u64 = each(104, 7)
+  var used = Table<Text, 1>.new(4, 5, nonce)
+  _ = used.put("x", [7])
+  for stranger in [used, Table<Text, 1>.new(4, 6, nonce), cell.recovered_at_once([4]).tables[4]] {
+    expect_refusal(cell, stranger, :not_one_cell)
+  }
+}
+
+test "a table's cell only grows, and that makes no update" {
+  before = Cell.new().tables[0]
+  var told = copy before
+  for size in [5, 4, 5] {
+    told.grow_cell_to(size)
+    expect told.controller_count == 5
+    expect told.entries == before.entries and told.history == before.history
+  }
+
+  expect told.put("a", [9]).number == 3
+}
+
+test "a cell grows from one controller to 255" {
+  tables: List<Table<Text, 1>> = [newcomer(0)]
+  var cell = Cell { backups: [Backup.new(:plain, tables), Backup.new(:weighted, tables)], tables }
+  _ = cell.put(0, "k", 0xff)
+  for controller in 1..max_controllers {
+    join(edit cell)
+    _ = cell.put(controller, "k", u8(controller))
+  }
+
+  expect slot_counts(cell) == [1, 1]
+  expect cell.after_losing([0, 254]) == ["k=ff", "k=fe"]
+}
