@@ -53,8 +53,9 @@ pub fn Backup.accept(edit self, notice: Notice) -> Delivery fails RecoveryRefuse
     if (old self).has_heard(other) { @has_heard(other) }
   }
 
-  if notice.histories.size != @indexes.size { fail :not_one_cell }
+  // A repeat comes first, since controllers may have joined since the notice was made.
   if @already_has(notice) { return :repeated }
+  if notice.histories.size != @indexes.size { fail :not_one_cell }
 
   for at, controller in notice.lost {
     invariant every done in notice.lost[..at] {
@@ -86,9 +87,9 @@ pub fn Backup.accept(edit self, notice: Notice) -> Delivery fails RecoveryRefuse
 }
 
 fn Backup.already_has(self, notice: Notice) -> Bool {
-  proved require notice.histories.size == @indexes.size
   claim result == @has_heard(notice)
 
+  if notice.histories.size > @indexes.size { return false }
   for controller, told in notice.histories {
     if not @indexes[controller].history.has_rebuilds_of(told) { return false }
   }
@@ -119,10 +120,10 @@ spec fn History.is_at_or_past(self, other: History) -> Bool {
   @count >= other.count and (@count != other.count or @digest == other.digest)
 }
 
-// The backup knows of each rebuild that the notice tells of.
+// The backup knows of each rebuild that the notice tells of. Its cell may have grown since.
 pub spec fn Backup.has_heard(self, notice: Notice) -> Bool {
-  notice.histories.size == @indexes.size
-    and (every at, index in @indexes { index.history.knows_rebuilds_of(notice.histories[at]) })
+  notice.histories.size <= @indexes.size
+    and (every at, told in notice.histories { @indexes[at].history.knows_rebuilds_of(told) })
     and every lost in notice.lost { @indexes[lost].history.is_at_or_past(notice.histories[lost]) }
 }
 

@@ -122,3 +122,29 @@ test "a cell grows from one controller to 255" {
   expect slot_counts(cell) == [1, 1]
   expect cell.after_losing([0, 254]) == ["k=ff", "k=fe"]
 }
+
+test "a notice from before a join is still a repeat" {
+  var cell = Cell.new()
+  rebuilt = cell.finish(cell.begin([0, 1]))
+  cell.install(rebuilt)
+  for controller in 4..6 {
+    join(edit cell)
+    _ = cell.put(controller, "x", 7)
+    before = encoded(cell)
+    for edit backup in cell.backups { expect backup.accept(rebuilt.notice) == :repeated }
+    expect encoded(cell) == before
+  }
+}
+
+test "a stepwise recovery that a join overtakes is refused, and can begin again" {
+  var cell = Cell.new(), recovery = cell.begin([0, 1])
+  notice = cell.finish(recovery).notice
+  join(edit cell)
+  put_three(edit cell)
+
+  before = encoded(cell)
+  expect recovery.hand_in(cell.tables[each(2, 4)]) fails :not_one_cell
+  for edit backup in cell.backups { expect backup.accept(notice) fails :not_one_cell }
+  expect encoded(cell) == before
+  expect cell.after_losing([0, 1]) == ["a=01 e=05", "b=02"]
+}
