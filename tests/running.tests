@@ -1,17 +1,18 @@
-// Follows README.md's steps for a stepwise recovery, on a network that loses, repeats, delays and
-// reorders messages. Between any two steps, tables may change, another part may be lost, or the
-// recovery may be abandoned.
+// Follows README.md's steps for a stepwise recovery and for a join, on a network that loses,
+// repeats, delays and reorders messages. Between any two steps, tables may change, another part may
+// be lost, or the recovery may be abandoned.
 import fusion { Backup, Controller, Notice, Rebuilt, Recovery, Table, Update }
 import random
 import ./cells { Cell, Value }
 
-const controllers = 3
+const starting_size = 3
 
 // Places in the chain of backups.
 const first = 0
 const second = 1
 
-type Content = update(Update<Int, 3>) | notice(Notice)
+// A notice comes with the size that the cell had then.
+type Content = update(Update<Int, 3>) | notice(Notice, Int) | admission(Table<Int, 3>)
 data Message { to: Int, content: Content }
 
 data Machine {
@@ -33,23 +34,31 @@ type Stage =
   | notifying(Rebuilt<Int, 3>, Int)
   | installing(Rebuilt<Int, 3>)
 
+type Join =
+  | done
+  // This has the place of the backup that's to admit the newcomer next.
+  | admitting(Int)
+  | telling
+
 data Running {
   machines: List<Machine>,
   chain: List<Backup<Int, 3>>,
   // Any message that was ever sent may arrive at any time, even after its sender is lost.
   sent: List<Message> = [],
   stage: Stage = :idle,
+  join: Join = :done,
   // The size of the largest table that this recovery has known of.
   largest: Int = 0,
 }
 
 fn Running.new() -> Running {
-  cell = Cell.new(controllers)
+  cell = Cell.new(starting_size)
   machines = cell.tables.map(each => Machine { live: each, versions: [Map()] })
   Running { machines, chain: cell.backups }
 }
 
 fn Running.change(edit self, controller: Int, key: Int, value: Value?) {
+  if controller == @machines.size - 1 and @join is :admitting(_) { return }
   edit machine = @machines[controller]
   edit live = machine.live else return
   var mirror = copy machine.versions[machine.versions.size - 1]
@@ -70,7 +79,12 @@ fn Running.change(edit self, controller: Int, key: Int, value: Value?) {
 fn Running.receive(edit self, message: Message) -> Bool {
   edit backup = @chain.get(message.to) else return false
   match message.content {
-    :notice(notice) => _ = backup.accept(notice) catch :disagreement(_) { return false }
+    :admission(empty) => _ = backup.admit(empty)
+    :notice(notice, size) => _ = backup.accept(notice) catch refusal {
+      has_grown = backup.history(size) is not none
+      expect if has_grown { refusal is :not_one_cell } else { refusal is :disagreement(_) }
+      return false
+    }
     :update(update) => {
       _ = backup.apply(update) catch refusal {
         expect refusal is :out_of_order(_) | :superseded
@@ -98,15 +112,17 @@ fn Machine.acknowledge(edit self, number: Int) {
 }
 
 fn Running.lost_tables(self) -> List<Controller> {
-  List.filled_by(controllers, at => Controller(at)).filter(at => @machines[at].live is none)
+  List.filled_by(@machines.size, at => Controller(at)).filter(at => @machines[at].live is none)
 }
 
 fn Running.losses(self) -> Int { @lost_tables().size + 2 - @chain.size }
 
 // Parts are numbered with the tables first, and then the backups.
 fn Running.lose(edit self, part: Int) {
+  controllers = @machines.size
   if @losses() == 2 or part >= controllers + @chain.size { return }
   @stage = :idle
+  if @join is :admitting(_) { @join = :admitting(first) }
   if part < controllers {
     @machines[part].live = none
     @machines[part].kept.clear()
@@ -118,11 +134,52 @@ fn Running.lose(edit self, part: Int) {
     // The other backup is now the first, and we wait until no notice can still arrive.
     for edit machine in @machines { machine.kept_by_backup.clear() }
     for edit message in @sent { message.to = first }
-    @sent.retain(message => message.content is :update(_))
+    @sent.retain(message => message.content is not :notice(_, _))
   }
 }
 
+// A join is finished on the survivors before any recovery begins.
 fn Running.take_step(edit self, edit rng: random.Rng) {
+  match @join {
+    :admitting(to) => @join = @admit(to, edit rng)
+    :telling => @join = @tell_a_table(edit rng)
+    :done => @take_recovery_step(edit rng)
+  }
+}
+
+fn Running.is_whole(self) -> Bool { @losses() == 0 and @join == :done }
+
+fn Running.begin_join(edit self, nonce: u64) {
+  if not @is_whole() { return }
+  size = @machines.size
+  @machines.push(Machine { live: Table<Int, 3>.new(size, size + 1, nonce), versions: [Map()] })
+  @join = :admitting(first)
+}
+
+fn Running.admit(edit self, to: Int, edit rng: random.Rng) -> Join {
+  if to == @chain.size { return :telling }
+
+  newcomer = @machines.size - 1
+  history = @machines[newcomer].live?.history else @chain[first].history(newcomer) else {
+    // No survivor knows of the lost newcomer, and we wait until no admission can still arrive.
+    @machines.truncate(newcomer)
+    @sent.retain(each => not (each.content is :admission(empty) and empty.controller == newcomer))
+    return :done
+  }
+
+  message = Message { to, content: :admission(Table.new(newcomer, newcomer + 1, history.nonce)) }
+  @sent.push_unique(message)
+  :admitting(if rng.chance(0.5) and @receive(message) { to + 1 } else { to })
+}
+
+fn Running.tell_a_table(edit self, edit rng: random.Rng) -> Join {
+  size = @machines.size
+  if edit @machines[rng.below(size)].live is some(live) { live.grow_cell_to(size) }
+  tables = @machines.filter_map(machine => machine.live)
+  if tables.all(each => each.controller_count == size) { :done } else { :telling }
+}
+
+fn Running.take_recovery_step(edit self, edit rng: random.Rng) {
   @stage = match replace(edit @stage, :idle) {
     :idle => {
       if @losses() == 0 { return }
@@ -140,7 +197,7 @@ fn Running.copy_or_begin(edit self, copies: [Backup<Int, 3>], edit rng: random.R
   uncopied = @chain.filter(backup => not copies.any(each => each.parity == backup.parity))
   if rng.choice(uncopied) is some(backup) { return :copying(copies + [backup]) }
 
-  var recovery = Recovery.begin(controllers, @lost_tables(), copies)
+  var recovery = Recovery.begin(@machines.size, @lost_tables(), copies)
   @largest = copies.map(each => each.slot_count()).max() else 0
   for controller in @lost_tables() {
     @catch_up(edit recovery, @machines[controller].kept_by_backup)
@@ -175,7 +232,7 @@ fn Running.visit_or_finish(
   :visiting(recovery)
 }
 
-fn is_behind(backup: Backup<Int, 3>, other: Backup<Int, 3>) -> Bool {
+fn is_behind(backup: Backup<Int, 3>, other: Backup<Int, 3>, controllers: Int) -> Bool {
   for controller in 0..controllers {
     count = backup.history(controller)?.count else panic("it's in the cell")
     if other.history(controller) is some(history) and count < history.count { return true }
@@ -186,9 +243,11 @@ fn is_behind(backup: Backup<Int, 3>, other: Backup<Int, 3>) -> Bool {
 
 fn Running.notify(edit self, rebuilt: Rebuilt<Int, 3>, to: Int, edit rng: random.Rng) -> Stage {
   if to == @chain.size { return :installing(rebuilt) }
-  if rebuilt.backups.any(backup => is_behind(@chain[to], backup)) { return :notifying(rebuilt, to) }
+  if rebuilt.backups.any(backup => is_behind(@chain[to], backup, @machines.size)) {
+    return :notifying(rebuilt, to)
+  }
 
-  message = Message { to, content: :notice(rebuilt.notice) }
+  message = Message { to, content: :notice(rebuilt.notice, @machines.size) }
   @sent.push_unique(message)
   if rng.chance(0.5) { return :notifying(rebuilt, to) }  // It's still on its way.
   if @receive(message) { return :notifying(rebuilt, to + 1) }
@@ -223,15 +282,15 @@ fn Running.deliver_kept(edit self) {
   }
 }
 
-// Once the network behaves, the recovery ends, and every update is acknowledged.
+// Once the network behaves, any join or recovery ends, and every update is acknowledged.
 fn Running.settle(edit self, edit rng: random.Rng) {
   for _ in 0..200 {
     @deliver_kept()
-    if @losses() == 0 { break }
+    if @is_whole() { break }
     @take_step(edit rng)
   }
 
-  expect @losses() == 0
+  expect @is_whole()
   tables = @machines.filter_map(machine => machine.live)
   for at, machine in @machines {
     // A rebuilt table may have updates whose senders were lost before they were acknowledged.
@@ -242,22 +301,33 @@ fn Running.settle(edit self, edit rng: random.Rng) {
   for backup in @chain { expect backup == Backup.new(backup.parity, tables) }
 }
 
+fn Running.take_random_turn(edit self, edit rng: random.Rng) {
+  controller = rng.below(@machines.size)
+  match rng.below(50) {
+    0 => @stage = :idle
+    1..=3 => @lose(rng.below(@machines.size + 2))
+    4..=6 => @change(controller, rng.below(4), none)
+    7..=13 => @change(controller, rng.below(4), [u8(rng.below(256)), 0, 1])
+    14 => @deliver_kept()
+    15..=31 => @take_step(edit rng)
+    else => {
+      recent = @sent.last_items(if rng.chance(0.8) { 4 } else { @sent.size })
+      if rng.choice(recent) is some(message) { _ = @receive(message) }
+    }
+  }
+}
+
 test "a stepwise recovery loses no acknowledged update, whatever happens meanwhile" (seed: u32) {
   var running = Running.new(), rng = random.new(seed)
+  for _ in 0..400 { running.take_random_turn(edit rng) }
+  running.settle(edit rng)
+}
+
+test "a join loses no acknowledged update, whatever happens meanwhile" (seed: u32) {
+  var running = Running.new(), rng = random.new(seed)
   for _ in 0..400 {
-    controller = rng.below(controllers)
-    match rng.below(50) {
-      0 => running.stage = :idle
-      1..=3 => running.lose(rng.below(controllers + 2))
-      4..=6 => running.change(controller, rng.below(4), none)
-      7..=13 => running.change(controller, rng.below(4), [u8(rng.below(256)), 0, 1])
-      14 => running.deliver_kept()
-      15..=31 => running.take_step(edit rng)
-      else => {
-        recent = running.sent.last_items(if rng.chance(0.8) { 4 } else { running.sent.size })
-        if rng.choice(recent) is some(message) { _ = running.receive(message) }
-      }
-    }
+    if rng.chance(0.1) { running.begin_join(nonce: rng.next()) }
+    running.take_random_turn(edit rng)
   }
 
   running.settle(edit rng)
