@@ -1,7 +1,7 @@
 // A new controller joins a running cell.
 import bytes
 import fusion { Backup, RecoveryRefused, Table, max_controllers }
-import ./lettered { Cell, plain, sent, weighted }
+import ./lettered { Cell, contents, plain, sent, weighted }
 
 fn newcomer(controller: Int) -> Table<Text, 1> {
   Table.new(controller, controller + 1, nonce: u64(100 + controller))
@@ -147,4 +147,18 @@ test "a stepwise recovery that a join overtakes is refused, and can begin again"
   for edit backup in cell.backups { expect backup.accept(notice) fails :not_one_cell }
   expect encoded(cell) == before
   expect cell.after_losing([0, 1]) == ["a=01 e=05", "b=02"]
+}
+
+test "the survivors can finish a join without the newcomer, and then recover" {
+  var cell = Cell.new()
+  _ = cell.backups[plain].admit(newcomer(4))
+  expect cell.recovered_at_once([0]) fails :not_one_cell
+
+  history = cell.backups[plain].history(4) else panic("it was admitted")
+  expect cell.backups[weighted].admit(Table.new(4, 5, history.nonce)) == :applied
+  expect cell.recovered_at_once([0]) fails :not_one_cell
+
+  for at in 1..4 { cell.tables[at].grow_cell_to(5) }
+  expect contents(cell.recovered_at_once([0]).tables)
+    == ["a=01 e=05", "b=02", "c=03", "d=04 f=06", ""]
 }
