@@ -43,7 +43,7 @@ pub fn Backup.accept(edit self, notice: Notice) -> Delivery fails RecoveryRefuse
     if succeeds { is_backup_after_notice(old self, self, notice, cell, now) }
   }
 
-  // It forgets no update and no notice.
+  // It forgets no update, notice or admission.
   claim every update: Update<K, n> {
     (if (old self).counts_as_repeat(update) { @counts_as_repeat(update) })
       and if (old self).supersedes(update) { @supersedes(update) }
@@ -51,6 +51,10 @@ pub fn Backup.accept(edit self, notice: Notice) -> Delivery fails RecoveryRefuse
 
   claim every other: Notice {
     if (old self).has_heard(other) { @has_heard(other) }
+  }
+
+  claim every newcomer: Table<K, n> {
+    if (old self).has_admitted(newcomer) { @has_admitted(newcomer) }
   }
 
   // A repeat comes first, since controllers may have joined since the notice was made.

@@ -12,8 +12,8 @@ import ./fusion {
 type Value = [u8; 16]
 
 // The package's main promise, in terms of its calls alone. A Cell delivers each update to both
-// backups. After any run of changes and recoveries, nothing has been refused, and each table holds
-// just what was put in it.
+// backups. After any run of changes, joins and recoveries, nothing has been refused, and each table
+// holds just what was put in it.
 pub type Cell { pub readonly tables: List<Table<Text, 16>>, backups: List<Backup<Text, 16>> }
   claim fusion.are_backups_of(@backups, @tables)
 
@@ -65,6 +65,32 @@ spec fn differ_at_most_in(
         or each.entries.get(other) == before[at].entries.get(other)
     }
   }
+}
+
+// Takes both steps of a join.
+pub fn Cell.join(edit self, nonce: u64) fails RecoveryRefused {
+  require @tables.size < fusion.max_controllers
+  claim succeeds and @tables.size == old @tables.size + 1
+  claim every at, older in old @tables {
+    identical(@tables[at].entries, older.entries) and identical(@tables[at].history, older.history)
+  }
+
+  claim identical(
+    @tables[old @tables.size],
+    Table<Text, 16>.new(old @tables.size, @tables.size, nonce),
+  )
+
+  newcomer = Table<Text, 16>.new(@tables.size, @tables.size + 1, nonce)
+  _ = @backups[0].admit(newcomer)
+  _ = @backups[1].admit(newcomer)
+  for edit older in @tables { older.grow_cell_to(newcomer.controller_count) }
+  @tables.push(newcomer)
+}
+
+// Nothing in a Cell's backups shows how it came by its tables, or when each of them joined.
+pub proof fn tables_decide_the_backups(grown: Cell, other: Cell) {
+  require identical(grown.tables, other.tables)
+  claim identical(grown, other)
 }
 
 // Parts are numbered with the tables first, and then the backups. `second` counts those that are

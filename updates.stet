@@ -76,9 +76,13 @@ pub fn Backup.apply(edit self, update: Update<K, n>) -> Delivery fails UpdateRef
     if (old self).supersedes(other) { @supersedes(other) }
   }
 
-  // A notice stays a repeat too.
+  // A notice or an admission stays a repeat too.
   claim every notice: Notice {
     if (old self).has_heard(notice) { @has_heard(notice) }
+  }
+
+  claim every newcomer: Table<K, n> {
+    if (old self).has_admitted(newcomer) { @has_admitted(newcomer) }
   }
 
   if @answer_to(update) == :repeated { return :repeated }

@@ -136,6 +136,24 @@ proof fn sum_with_one_more<K: Key + Copy + Owned, n>(
     == weighted_sum(parity, tables, slot, k) ^ more.share(parity, slot, k)
 }
 
+proof fn newcomer_adds_nothing<K: Key + Copy + Owned, n>(
+  sums: [[u8; n]],
+  parity: Parity,
+  newcomer: Table<K, n>,
+  cell: [Table<K, n>],
+  grown: [Table<K, n>],
+) {
+  require are_sums(sums, parity, cell), newcomer.has_joined(cell, grown)
+  claim are_sums(sums, parity, grown)
+
+  prove every slot in 0..sums.size {
+    every k in 0..n { sums[slot][k] == weighted_sum(parity, grown, slot, k) }
+  } by {
+    same_tables_have_same_sum(parity, grown[..cell.size], cell, slot, k)
+    field.identities(parity.weight(newcomer.controller))
+  }
+}
+
 proof fn sum_without<K: Key + Copy + Owned, n>(
   parity: Parity,
   tables: [Table<K, n>],
