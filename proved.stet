@@ -93,6 +93,30 @@ pub proof fn tables_decide_the_backups(grown: Cell, other: Cell) {
   claim identical(grown, other)
 }
 
+// A table ends up the same whether it's told its cell's size before a change or after it. So it's
+// as if it had known from the start. No value means a removal.
+pub fn told_before_and_after(
+  start: Table<Text, 16>,
+  size: ControllerCount,
+  key: Text,
+  value: Value?,
+) -> (Table<Text, 16>, Table<Text, 16>) {
+  claim identical(result.0, result.1)
+
+  var early = copy start, late = copy start
+  early.grow_cell_to(size)
+  if value is some(stored) {
+    _ = early.put(key, stored)
+    _ = late.put(key, stored)
+  } else {
+    _ = early.remove(key)
+    _ = late.remove(key)
+  }
+
+  late.grow_cell_to(size)
+  (early, late)
+}
+
 // Parts are numbered with the tables first, and then the backups. `second` counts those that are
 // left, and a number past the end loses nothing.
 pub fn Cell.lose_and_recover(edit self, first: Size, second: Size) fails RecoveryRefused {
