@@ -40,7 +40,7 @@ demo/main.stet is a longer example. A key is any type that a Map accepts and `by
 
 ### Across machines
 1. **Send each update along a chain:** from its controller to one backup, and from there to the other, which acknowledges it. Each sender keeps the update until then, and sends it again as needed. That way, if controllers are lost, the second backup can always catch up with the first.
-2. **Before `recover`,** pause changes, and deliver what the survivors have kept. Then give the backups no more updates until the new ones are installed. A late one from a lost table would be acknowledged, and then overwritten. `:disagreement` names a controller whose updates haven't all arrived or differ among the survivors, or whose table has already been replaced. If only one table is lost, you can instead leave out a backup that lags, and it's rebuilt too.
+2. **Before `recover`,** finish any join that has begun, pause changes, and deliver what the survivors have kept. Then give the backups no more updates until the new ones are installed. A late one from a lost table would be acknowledged, and then overwritten. `:disagreement` names a controller whose updates haven't all arrived or differ among the survivors, or whose table has already been replaced. If only one table is lost, you can instead leave out a backup that lags, and it's rebuilt too.
 3. **After `recover`,** install the rebuilt tables and *both* backups, since those now refuse late updates from the lost tables. A machine that saves its part has to save the new one at once. Install the backups before a rebuilt table makes a change. If you recovered again from the old backups, they couldn't tell the two rebuilt tables apart, and the second would be like one that started from a saved table.
 4. **If installing is cut short,** recover again from what the machines now have. A backup that wasn't reached is still good, as long as no rebuilt table has made a change.
 
@@ -88,11 +88,11 @@ fn main() {
 | `apply(update)` | Lets the copies catch up. It returns `:applied`, `:repeated` or `:not_needed`, or fails with `UpdateRefused`. **None of these acknowledges the update.** |
 | `hand_in(table)` | Takes account of a survivor. It fails with `:not_one_cell` if that isn't awaited, `:disagreement` if a copy has other updates from it, or `:damaged` if a copy has other keys. |
 | `finish()` | Returns the rebuilt `tables` and `backups`, and a `notice`. It fails with `TableAwaited`, or with a `RecoveryRefused` of `:disagreement` or `:damaged`. |
-| A backup's `accept(notice)` | Accepts with `:applied` or `:repeated`, or fails with `:disagreement`, or with `:not_one_cell` if the cell is of another size. |
+| A backup's `accept(notice)` | Accepts with `:applied` or `:repeated`, or fails with `:disagreement`, or with `:not_one_cell` if the cell is of another size. One that it has accepted is still a repeat after a join. |
 
 A call that's refused changes nothing, so you can try again.
 
-Across machines, send updates along the chain as above, and run one recovery at a time. Once you've called a part lost, keep it out of use. If a backup is lost, the other is *the first backup* from then on, and goes on applying updates. Nothing is acknowledged until there are two again, so the senders keep every update for the new one.
+Across machines, send updates along the chain as above, finish any join that has begun, and run one recovery at a time. Once you've called a part lost, keep it out of use. If a backup is lost, the other is *the first backup* from then on, and goes on applying updates. Nothing is acknowledged until there are two again, so the senders keep every update for the new one.
 
 1. **Start keeping updates,** even once they're acknowledged, before you copy either backup. That includes those that are unacknowledged now. Each surviving controller keeps its own until its table is in. The first backup's machine keeps the lost tables' until step 6.
 2. **Begin with new copies** of the surviving backups, made at any moments after that. Then `apply` the lost tables' updates that the first backup has kept, in order.
@@ -108,13 +108,57 @@ If something goes wrong:
 - **The recovery or its results are lost, or another part is, or you abandon it.** Drop its notice, and any rebuilt part that isn't yet in use, and begin again at step 1. That's safe even if a backup has accepted the notice. A part that's already in use is now a survivor.
 - **The first backup is lost after a notice was sent.** Before you begin again, make sure that no abandoned notice can still arrive, as by closing its connections. It could shut out the table that you rebuild next.
 
+### Adding a controller
+A newcomer takes the next number, and joins while the older controllers keep changing their tables. A cell can grow to 255 controllers, and none leaves.
+
+```stet
+import robots/fusion { Backup, Table }
+
+fn main() {
+  var tables = List.filled_by(2, at => Table<Text, 2>.new(at, 2, Random.bytes(8).load_le64(0)))
+  var chain: List<Backup<Text, 2>> = [Backup.new(:plain, tables), Backup.new(:weighted, tables)]
+
+  // Controller 2 joins, which makes a cell of three.
+  newcomer = Table<Text, 2>.new(2, 3, Random.bytes(8).load_le64(0))
+  for edit backup in chain { _ = backup.admit(newcomer) }
+  for edit older in tables { older.grow_cell_to(3) }
+  tables.push(newcomer)
+
+  update = tables[2].put("elbow", [4, 5])
+  for edit backup in chain { _ = backup.apply(update) }
+
+  tables.truncate(1)  // The newcomer and one other are lost.
+  fusion.recover(edit tables, edit chain)
+  Console.print("{tables[2].entries["elbow"].map(byte => Int(byte))}")  // [4, 5]
+}
+```
+
+| Call | What it does |
+|-|-|
+| A backup's `admit(table)` | Admits the newcomer's empty table with `:applied`, or `:repeated` if it has that number with the same nonce. With another nonce, it fails with `:disagreement`. But first it fails with `:not_one_cell` if the table has made a change or been rebuilt, isn't the last of its own cell, or would skip a number. A refusal is a `RecoveryRefused`, and changes nothing. |
+| A table's `grow_cell_to(controller_count)` | Tells it the cell's new size, and makes no update. A size that's no larger than its own changes nothing. |
+
+Across machines, run one join at a time, and don't start one during a recovery. A machine that saves its part has to save it before it answers.
+
+1. **Start the newcomer's table,** for a cell that's one larger.
+2. **Have the first backup `admit` it, and then the second.** If an answer is lost, send it again. Once both have admitted it, the newcomer may make changes.
+3. **Then tell each older table the new size.** Not sooner, since that can't be undone. If an answer is lost, tell it again.
+
+If something goes wrong:
+- **A part is lost during the join.** Finish steps 2 and 3 with the parts that survive, and then recover at the new size. Until then, both kinds of recovery refuse parts of different sizes as `:not_one_cell`.
+- **The newcomer is lost during step 2.** Make its empty table again, with the nonce from a backup's `history(controller)`, and finish the join with that. Then recover it as a lost table. If no surviving backup has admitted it, make sure that its admission can't still arrive, and carry on at the old size.
+- **A backup refuses with `:disagreement`.** An earlier newcomer has that number. Finish its join, as above, and then take the next.
+- **A join overtakes a stepwise recovery.** Abandon the recovery, finish the join, and begin again at the new size.
+
 ### Starting from a saved table
 A saved table may be behind the backups, and would then give its next changes numbers that are taken. So before it makes a change:
 
 1. **Compare its `history` with `history(controller)` of both backups.** If they're all equal, and no update that it made after saving can still arrive, carry on.
 2. **Otherwise treat the table as lost:** leave it out of `recover`, and use the one that's rebuilt. That also shuts out its late updates. If the backups have different updates from it, and neither can catch up, leave out one of them too.
 
-That counts as one of the two losses. If more controllers may restart at once, have each save its table and its unacknowledged updates before it sends one, and send those again when it starts.
+If you carry on with a table that was saved before a join, tell it the cell's size again.
+
+A table that's rebuilt counts as one of the two losses. If more controllers may restart at once, have each save its table and its unacknowledged updates before it sends one, and send those again when it starts.
 
 If a table goes back and makes the very same changes again, they're repeats, and it carries on. If it makes different ones:
 - A backup refuses as `:diverged` an update that has its latest number but isn't that update, and one that's numbered next but follows other changes. Sending it again won't help, so rebuild the table as in step 2.
@@ -153,15 +197,21 @@ sums.stet says what it means to be *a backup of* some tables: it has each table'
 - A repeated update is ignored, and so is never applied twice. The next update in order is accepted, unless it follows a hash other than the backup's or names a slot that its table doesn't have. No other is applied. An update that's ignored or refused changes nothing.
 - An update is refused as `:diverged` just when it's next and follows another hash, or has the latest number and another hash. One from an unknown table gets another refusal, and one that's numbered past its table's rebuild is `:superseded`.
 
-**Both together.** proved.stet has a cell that makes the real calls, and delivers each update to both backups. After any run of changes and losses of two parts, nothing has been refused, and each table holds just what was put in it. That includes a recovery that's only partly installed before the next one.
+**Both together.** proved.stet has a cell that makes the real calls, and delivers each update to both backups. After any run of changes, joins and losses of two parts, nothing has been refused, and each table holds just what was put in it. That includes a recovery that's only partly installed before the next one.
 
 **Stepwise recovery.** partial_sums.stet says what it means for a recovery to *stand for* some tables, each as it was handed in, or else as a copy knows it.
 - It begins just when the parts are of one cell, and at most two are lost. Each copy then stands for the tables that it was a backup of, and goes on doing so as it takes their updates, and as they're handed in.
 - It has at most twice as many value slots as the largest table that it stands for.
 - A table is taken just when it's awaited, and has each copy's keys and history, apart from rebuilds that the copy missed. An update that's needed is refused just when a copy would refuse it, and otherwise goes to each copy that lacks it. A step or a notice that's refused, repeated or not needed changes nothing.
 - It can't finish while a table is awaited, or if the copies' histories disagree. Once the survivors are in and the copies stand for the same tables, it does. Each lost table then has exactly its keys and values, and a rebuilt backup is a backup of the tables as they were handed in or rebuilt.
-- A backup takes a new notice only if it has just the rebuilt tables' update counts and hashes. It keeps all its keys, values and updates, and calls the lost tables' later ones `:superseded`. The notice is then a repeat, whatever updates and notices follow.
+- A backup takes a new notice only if it has just the rebuilt tables' update counts and hashes. It keeps all its keys, values and updates, and calls the lost tables' later ones `:superseded`. The notice is then a repeat, whatever updates, notices and admissions follow.
 - proved.stet makes the real calls here too. Its tables change between any two steps, and each update goes at once to the surviving backups and the recovery. No update or awaited table is refused, the lost tables come back exactly, and the surviving backups accept the notice and are then backups of the live tables.
+
+**Joining**
+- A backup admits a table, calls it a repeat or refuses it as `:not_one_cell` just when `admit`'s description above says. A repeat or a refusal changes nothing. Once admitted, a table is a repeat whatever updates, notices and admissions follow.
+- Admitting changes none of a backup's slots, and nothing that it has of the older tables. Telling a table the size changes none of its keys, values or history, and never makes its cell smaller.
+- A backup of a cell admits the next newcomer, and is then a backup of the larger cell.
+- A table is the same whether it's told the size before a change or after it, and two cells with the same tables have the same backups. So after both steps, a cell is as if the newcomer had been there for all of its changes.
 
 **Work**
 - Applying an update takes at most two multiply-and-adds of a value.
@@ -182,13 +232,15 @@ sums.stet says what it means to be *a backup of* some tables: it has each table'
 - **That no acknowledged update is lost** on a network that loses, repeats and reorders updates, when they're sent as described above, even if installing a recovery is cut short several times running.
 - **That the steps for recovering while the cell runs lose no acknowledged update.** tests/running.tests follows them on such a network, while parts are lost and recoveries are abandoned at any point.
 - **That both kinds of recovery give the same bytes** if nothing changes meanwhile, and refuse the same disagreements. tests/recovery.tests and tests/logged.tests run both.
+- **That the steps for adding a controller lose no acknowledged update,** on the same network, with parts lost at any step. That's in tests/running.tests too.
+- **That a cell that grew has the same bytes as one that was always as large,** even with recoveries between its joins. tests/growing.tests runs the two side by side.
 - That a stepwise recovery's bytes are at most a tenth more than the two backups' in a large cell. test/stepwise.stet checks that at each step, with 255 controllers.
 - **The bytes of updates, tables, backups, recoveries and notices.** tests/formats.tests pins them and the hash's value, so that builds keep agreeing with each other and with what's been saved.
-- Which reason a refused recovery or notice gives, which controller or update it names, and the `:unknown_table`, `:out_of_order` and `:damaged` of a refused update.
+- Which reason a refused recovery or notice gives, which controller or update any refusal names, an admission's `:disagreement`, and the `:unknown_table`, `:out_of_order` and `:damaged` of a refused update.
 - **That an update takes no longer in a large table,** apart from the occasional growth of a List or a Map. test/work.stet times each kind of change, on the table and both backups, with 10 to 100,000 keys.
 - That a backup's bytes don't grow with the number of updates.
 - **That a program can add the package, and be built and released.** test/adding.sh builds and runs the examples above, and programs with several other kinds of key. slow/proving.sh, which is run by hand, releases them all, and runs `stet prove deps`.
-- The optimized build, with its real vector instructions. test/largest.stet loses every pair in a cell of 255.
+- The optimized build, with its real vector instructions. test/largest.stet loses every pair in a cell of 255, and in one that grew to 255.
 
 ## What's checked at run time
 Each recovery, of either kind, checks that the tables add up to the surviving backups. With a backup to spare, that catches a damaged one. With none to spare, damaged keys and values can go unnoticed. So can damage that reached both backups, from an update or from the table that made it.

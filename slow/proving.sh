@@ -14,6 +14,11 @@ cp "$stepwise_example" src/main.stet
 releases_and_prints '[4, 5]'
 step stet prove deps
 
+new_program joining
+add_package
+cp "$joining_example" src/main.stet
+releases_and_prints '[4, 5]'
+
 new_program own_key
 cp "$package/test/users/own_key.stet.txt" src/main.stet
 add_package

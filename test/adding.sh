@@ -10,6 +10,8 @@ cp "$readme_example" src/main.stet
 builds_and_prints '[4, 5]'
 cp "$stepwise_example" src/main.stet
 builds_and_prints '[4, 5]'
+cp "$joining_example" src/main.stet
+builds_and_prints '[4, 5]'
 
 new_program imports_first
 cp "$readme_example" src/main.stet

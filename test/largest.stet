@@ -24,6 +24,20 @@ fn busy_cell<n>(controllers: ControllerCount, keys: Int, changes: Int) -> Cell<n
   Cell { tables, backups }
 }
 
+// Grows the cell to its limit. Each newcomer puts one value.
+fn grown<n>(take cell: Cell<n>) -> Cell<n> {
+  for controller in cell.tables.size..max_controllers {
+    var newcomer = Table<u32, n>.new(controller, controller + 1, nonce: 1)
+    for edit backup in cell.backups { _ = backup.admit(newcomer) }
+    for edit older in cell.tables { older.grow_cell_to(controller + 1) }
+    update = newcomer.put(0, [u8(controller); n])
+    for edit backup in cell.backups { _ = backup.apply(update) }
+    cell.tables.push(newcomer)
+  }
+
+  cell
+}
+
 // Parts are numbered with the tables first, and then the two backups.
 fn lose_every_pair<n>(cell: Cell<n>) {
   size = cell.tables.size
@@ -53,6 +67,7 @@ fn lose_every_pair<n>(cell: Cell<n>) {
 
 fn main() {
   lose_every_pair(busy_cell<8>(max_controllers, keys: 3, changes: 5000))
+  lose_every_pair(grown(busy_cell<8>(1, keys: 3, changes: 20)))
   lose_every_pair(busy_cell<16>(3, keys: 300_000, changes: 2_000_000))
   lose_every_pair(busy_cell<1>(5, keys: 100, changes: 2000))
   lose_every_pair(busy_cell<100>(5, keys: 100, changes: 2000))

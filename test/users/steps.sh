@@ -11,8 +11,10 @@ log=$scratch/log
 example() { awk -v n="$1" '/^```/ { on = /stet$/ && ++seen == n; next } on' README.md; }
 readme_example=$scratch/example.stet
 stepwise_example=$scratch/stepwise.stet
+joining_example=$scratch/joining.stet
 example 1 > "$readme_example"
 example 2 > "$stepwise_example"
+example 3 > "$joining_example"
 
 fail() {
   cat "$log"
