@@ -239,7 +239,7 @@ sums.stet says what it means to be *a backup of* some tables: it has each table'
 - Which reason a refused recovery or notice gives, which controller or update any refusal names, an admission's `:disagreement`, and the `:unknown_table`, `:out_of_order` and `:damaged` of a refused update.
 - **That an update takes no longer in a large table,** apart from the occasional growth of a List or a Map. test/work.stet times each kind of change, on the table and both backups, with 10 to 100,000 keys.
 - That a backup's bytes don't grow with the number of updates.
-- **That a program can add the package, and be built and released.** test/adding.sh builds and runs the examples above, and programs with several other kinds of key. slow/proving.sh, which is run by hand, releases them all, and runs `stet prove deps`.
+- **That a program can add the package, and be built and released.** test/adding.sh builds and runs the examples above, and programs with several other kinds of key. It also releases one that makes every call, with one kind of key. slow/proving.sh, which is run by hand, releases them all, and runs `stet prove deps`.
 - The optimized build, with its real vector instructions. test/largest.stet loses every pair in a cell of 255, and in one that grew to 255.
 
 ## What's checked at run time
