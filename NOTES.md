@@ -41,5 +41,5 @@ Rules 4, 8 and 9 rest on a hash, and README.md says how rarely it misses. Rule 1
 - A notice with nothing to teach a backup is a repeat even the first time, as when only the other backup was lost.
 - A backup also refuses a new notice if it knows the rebuilt table to have been replaced, or if it missed a survivor's earlier rebuild and has since applied a late update from the table that was lost then.
 - A notice whose rebuilds a backup has at the same counts, but after different changes, is refused only until the rebuilt table's next update. After that it's called a repeat, since backups keep no log.
-- A notice from before a join is only ever a repeat. If the backup hadn't accepted it by then, it's refused as `:not_one_cell`, unless it has nothing to teach.
+- Once a backup has admitted a newcomer, a notice from before the join is a repeat if it has nothing to teach, and is otherwise refused as `:not_one_cell`.
 - A backup doesn't know which controllers joined later. So admitting the empty table of one that was there from the start is a repeat too, if that table is the last of its own cell.

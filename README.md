@@ -147,7 +147,7 @@ Across machines, run one join at a time, and don't start one during a recovery. 
 If something goes wrong:
 - **A part is lost during the join.** Finish steps 2 and 3 with the parts that survive, and then recover at the new size. Until then, both kinds of recovery refuse parts of different sizes as `:not_one_cell`.
 - **The newcomer is lost during step 2.** Make its empty table again, with the nonce from a backup's `history(controller)`, and finish the join with that. Then recover it as a lost table. If no surviving backup has admitted it, make sure that its admission can't still arrive, and carry on at the old size.
-- **A backup refuses with `:disagreement`.** An earlier newcomer has that number. Finish its join, as above, and then take the next.
+- **A backup refuses with `:disagreement`.** An earlier newcomer has that number. Finish its join, as above, and then take the next. If the two backups have admitted different newcomers, count the second backup as lost.
 - **A join overtakes a stepwise recovery.** Abandon the recovery, finish the join, and begin again at the new size.
 
 ### Starting from a saved table

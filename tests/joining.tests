@@ -162,3 +162,15 @@ test "the survivors can finish a join without the newcomer, and then recover" {
   expect contents(cell.recovered_at_once([0]).tables)
     == ["a=01 e=05", "b=02", "c=03", "d=04 f=06", ""]
 }
+
+test "if the backups have admitted different newcomers, the second can be rebuilt" {
+  var cell = Cell.new()
+  _ = cell.backups[plain].admit(newcomer(4))
+  _ = cell.backups[weighted].admit(Table.new(4, 5, nonce: 7))
+  for edit older in cell.tables { older.grow_cell_to(5) }
+  cell.tables.push(newcomer(4))
+  expect cell.recovered_at_once([]) fails :disagreement(4)
+
+  cell.backups.truncate(1)
+  expect encoded(cell.recovered_at_once([])) == encoded(Cell.new(5))
+}
