@@ -181,14 +181,14 @@ Measured by bench/main.stet, on one core of a Xeon with AVX-512, where runs vary
 | 4 | 490,000 | 16 | 260 ns | 90 ms |
 
 ## What's proved
-sums.stet says what it means to be *a backup of* some tables: it has each table's history and keys, and each slot is the weighted sum of their values.
+sums.stet says what it means to be *a backup of* some tables: it has each table's history and keys, and each slot is the weighted sum of their values. A *part* is a table or a backup.
 
 **Recovery**
-- If the survivors are a cell's tables and backups of those same tables, and at most two parts are missing, recovery succeeds, and every table has exactly its keys and values. The survivors may come in any order.
-- That holds too if a backup has missed a table's rebuilds, and the table hasn't changed since. The backups that a successful recovery was given are like that, so they still protect the tables that it hands back.
+- Take a cell's tables and both backups of them, with no join under way, and lose any one or two parts. Recovery succeeds, and every table has exactly its keys and values. The survivors may come in any order.
+- That holds too if a backup has missed a table's rebuilds, and the table hasn't changed since. So after a recovery, the old backups still protect the tables until a rebuilt one changes.
 - Recovery succeeds only if every surviving table and backup has the same update counts and hashes as every surviving backup, and no backup knows a surviving table to have been replaced. If it's refused, it changes nothing.
 - After any recovery that succeeds, both backups are backups of the tables that it hands back. Surviving tables are as they were, and a rebuilt one has the backups' history, with one more rebuild than either knew of.
-- What a surviving backup called a repeat or `:superseded`, both backups still do. A lost table's updates that it didn't have are now `:superseded`. Later updates and recoveries don't undo either.
+- If a surviving backup called an update a repeat or `:superseded`, both backups do after the recovery. A lost table's updates that the backup didn't have are now `:superseded`. Later updates and recoveries don't undo either.
 
 **Updates**
 - `put` and `remove` change just their own key, and number their updates one after another. Each update says exactly how its table's keys and values changed, and carries its hash from before and after.
@@ -197,14 +197,16 @@ sums.stet says what it means to be *a backup of* some tables: it has each table'
 - A repeated update is ignored, and so is never applied twice. The next update in order is accepted, unless it follows a hash other than the backup's or names a slot that its table doesn't have. No other is applied. An update that's ignored or refused changes nothing.
 - An update is refused as `:diverged` just when it's next and follows another hash, or has the latest number and another hash. One from an unknown table gets another refusal, and one that's numbered past its table's rebuild is `:superseded`.
 
-**Both together.** proved.stet has a cell that makes the real calls, and delivers each update to both backups. After any run of changes, joins and losses of two parts, nothing has been refused, and each table holds just what was put in it. That includes a recovery that's only partly installed before the next one.
+**Both together.** proved.stet has a cell that makes the real calls, and finishes each change or join on every part before anything else happens. After any run of changes, joins and losses of two parts, nothing has been refused, and each table holds just what was put in it. That includes a recovery that's only partly installed before the next one.
 
-**Stepwise recovery.** partial_sums.stet says what it means for a recovery to *stand for* some tables, each as it was handed in, or else as a copy knows it.
-- It begins just when the parts are of one cell, and at most two are lost. Each copy then stands for the tables that it was a backup of, and goes on doing so as it takes their updates, and as they're handed in.
-- It has at most twice as many value slots as the largest table that it stands for.
-- A table is taken just when it's awaited, and has each copy's keys and history, apart from rebuilds that the copy missed. An update that's needed is refused just when a copy would refuse it, and otherwise goes to each copy that lacks it. A step or a notice that's refused, repeated or not needed changes nothing.
-- It can't finish while a table is awaited, or if the copies' histories disagree. Once the survivors are in and the copies stand for the same tables, it does. Each lost table then has exactly its keys and values, and a rebuilt backup is a backup of the tables as they were handed in or rebuilt.
-- A backup takes a new notice only if it has just the rebuilt tables' update counts and hashes. It keeps all its keys, values and updates, and calls the lost tables' later ones `:superseded`. The notice is then a repeat, whatever updates, notices and admissions follow.
+**Stepwise recovery**
+- It begins just when the parts are of one cell, and at most two are lost. As it takes updates and tables, each copy keeps the right sums for the tables that aren't in yet.
+- It has at most twice as many value slots as the largest table, counting each table as it was handed in, or else as a copy knows it.
+- A table is taken just when it's awaited, has the cell's size that the recovery began with, and has each copy's keys and history, apart from rebuilds that the copy missed.
+- An update that's needed is refused just when a copy would refuse it, and otherwise goes to each copy that lacks it. A step or a notice that's refused, repeated or not needed changes nothing.
+- It can't finish while a table is awaited, or if the copies' histories disagree. It does finish once the survivors are in, if the copies were backups of the cell and have caught up with each other. Each lost table then has exactly its keys and values, and a rebuilt backup is a backup of the tables as they were handed in or rebuilt.
+- A backup applies a notice only if it has just the rebuilt tables' update counts and hashes. It calls one a repeat only if it already knows of all its rebuilds, though it may never have seen that notice.
+- Either way, the backup keeps all its keys, values and updates, and calls the lost tables' later updates `:superseded`. The notice is then a repeat, whatever updates, notices and admissions follow.
 - proved.stet makes the real calls here too. Its tables change between any two steps, and each update goes at once to the surviving backups and the recovery. No update or awaited table is refused, the lost tables come back exactly, and the surviving backups accept the notice and are then backups of the live tables.
 
 **Joining**
@@ -219,10 +221,11 @@ sums.stet says what it means to be *a backup of* some tables: it has each table'
 
 **Arithmetic**
 - Multiplication, alone or in a vector, equals long multiplication in the field, and has the laws that recovery needs.
-- No index or arithmetic in the package can panic, short of 2^56 updates to one table. `Table.new` does if the controller isn't in the cell.
+- No index or arithmetic in the package can panic, short of 2^56 updates to one table. `Table.new` panics if the controller isn't in the cell, and so does passing any call a size or a controller that no cell can have, such as a size of 256.
 
 ### Where the proofs stop
-- They're checked for the key types and value sizes that this project uses: u32, Int and Text, and several sizes from 1 to 65,536 bytes. The cells in proved.stet have Text keys and values of 16 bytes.
+- Each call is proved just for the key types and value sizes that this project uses it with. Those are among u32, Int and Text, and several sizes from 1 to 65,536 bytes. The cells in proved.stet have Text keys and values of 16 bytes.
+- No proof follows a cell through a change or a loss in the middle of a join, or through updates that are delayed. The steps to take across machines are only tested.
 - The limit on `put`'s hashing is proved in proved.stet, for those three key types. A key type of your own may do more hashing as it's encoded.
 - Recovery is proved right for survivors that hold the same changes, but all that it can compare is counts and hashes. That those are equal only if the changes are is left to the hash, and is only tested.
 - They're about values in memory. Sending and saving them, and keeping an update until it's acknowledged, are only tested.
