@@ -1,321 +1,7 @@
-// Follows README.md's steps for a stepwise recovery and for a join, on a network that loses,
-// repeats, delays and reorders messages. Between any two steps, tables may change, another part may
-// be lost, or the recovery may be abandoned.
-import fusion { Backup, Controller, Notice, Rebuilt, Recovery, Table, Update }
+// Follows README.md's steps for a stepwise recovery and for a join. Between any two steps, tables
+// may change, another part may be lost, or the recovery may be abandoned.
 import random
-import ./cells { Cell, Value }
-
-const starting_size = 3
-
-// Places in the chain of backups.
-const first = 0
-const second = 1
-
-// A notice comes with the size that the cell had then.
-type Content = update(Update<Int, 3>) | notice(Notice, Int) | admission(Table<Int, 3>)
-data Message { to: Int, content: Content }
-
-data Machine {
-  live: Table<Int, 3>?,
-  // Its table's contents after each of its updates, kept by plain mirroring.
-  versions: List<Map<Int, Value>>,
-  acknowledged: Int = 0,
-  // Its updates that it has kept, and those that the first backup has.
-  kept: List<Update<Int, 3>> = [],
-  kept_by_backup: List<Update<Int, 3>> = [],
-  keeps_acknowledged: Bool = false,
-}
-
-type Stage =
-  | idle
-  | copying(List<Backup<Int, 3>>)
-  | visiting(Recovery<Int, 3>)
-  // This has the place of the backup that's to accept the notice next.
-  | notifying(Rebuilt<Int, 3>, Int)
-  | installing(Rebuilt<Int, 3>)
-
-type Join =
-  | done
-  // This has the place of the backup that's to admit the newcomer next.
-  | admitting(Int)
-  | telling
-
-data Running {
-  machines: List<Machine>,
-  chain: List<Backup<Int, 3>>,
-  // Any message that was ever sent may arrive at any time, even after its sender is lost.
-  sent: List<Message> = [],
-  stage: Stage = :idle,
-  join: Join = :done,
-  // The size of the largest table that this recovery has known of.
-  largest: Int = 0,
-}
-
-fn Running.new() -> Running {
-  cell = Cell.new(starting_size)
-  machines = cell.tables.map(each => Machine { live: each, versions: [Map()] })
-  Running { machines, chain: cell.backups }
-}
-
-fn Running.change(edit self, controller: Int, key: Int, value: Value?) {
-  if controller == @machines.size - 1 and @join is :admitting(_) { return }
-  edit machine = @machines[controller]
-  edit live = machine.live else return
-  var mirror = copy machine.versions[machine.versions.size - 1]
-  update = if value is some(bytes) {
-    mirror[key] = bytes
-    live.put(key, bytes)
-  } else {
-    mirror.swap_remove(key)
-    live.remove(key) else return
-  }
-
-  machine.versions.push(mirror)
-  machine.kept.push(update)
-  @sent.push(Message { to: first, content: :update(update) })
-}
-
-// Returns whether a backup took the message.
-fn Running.receive(edit self, message: Message) -> Bool {
-  edit backup = @chain.get(message.to) else return false
-  match message.content {
-    :admission(empty) => _ = backup.admit(empty)
-    :notice(notice, size) => _ = backup.accept(notice) catch refusal {
-      has_grown = backup.history(size) is not none
-      expect if has_grown { refusal is :not_one_cell } else { refusal is :disagreement(_) }
-      return false
-    }
-    :update(update) => {
-      _ = backup.apply(update) catch refusal {
-        expect refusal is :out_of_order(_) | :superseded
-        return false
-      }
-
-      edit machine = @machines[update.controller]
-      if message.to == first {
-        machine.kept_by_backup.push_unique(update)
-      } else {
-        machine.acknowledge(update.number)
-      }
-    }
-  }
-
-  if message.to == first { @sent.push_unique(Message { ..message, to: second }) }
-  true
-}
-
-fn Machine.acknowledge(edit self, number: Int) {
-  @acknowledged = max(@acknowledged, number)
-  if @keeps_acknowledged { return }
-  @kept.retain(update => update.number > number)
-  @kept_by_backup.retain(update => update.number > number)
-}
-
-fn Running.lost_tables(self) -> List<Controller> {
-  List.filled_by(@machines.size, at => Controller(at)).filter(at => @machines[at].live is none)
-}
-
-fn Running.losses(self) -> Int { @lost_tables().size + 2 - @chain.size }
-
-// Parts are numbered with the tables first, and then the backups.
-fn Running.lose(edit self, part: Int) {
-  controllers = @machines.size
-  if @losses() == 2 or part >= controllers + @chain.size { return }
-  @stage = :idle
-  if @join is :admitting(_) { @join = :admitting(first) }
-  if part < controllers {
-    @machines[part].live = none
-    @machines[part].kept.clear()
-    return
-  }
-
-  _ = @chain.remove(part - controllers)
-  if part - controllers == first {
-    // The other backup is now the first, and we wait until no notice can still arrive.
-    for edit machine in @machines { machine.kept_by_backup.clear() }
-    for edit message in @sent { message.to = first }
-    @sent.retain(message => message.content is not :notice(_, _))
-  }
-}
-
-// A join is finished on the survivors before any recovery begins.
-fn Running.take_step(edit self, edit rng: random.Rng) {
-  match @join {
-    :admitting(to) => @join = @admit(to, edit rng)
-    :telling => @join = @tell_a_table(edit rng)
-    :done => @take_recovery_step(edit rng)
-  }
-}
-
-fn Running.is_whole(self) -> Bool { @losses() == 0 and @join == :done }
-
-fn Running.begin_join(edit self, nonce: u64) {
-  if not @is_whole() { return }
-  size = @machines.size
-  @machines.push(Machine { live: Table<Int, 3>.new(size, size + 1, nonce), versions: [Map()] })
-  @join = :admitting(first)
-}
-
-fn Running.admit(edit self, to: Int, edit rng: random.Rng) -> Join {
-  if to == @chain.size { return :telling }
-
-  newcomer = @machines.size - 1
-  history = @machines[newcomer].live?.history else @chain[first].history(newcomer) else {
-    // No survivor knows of the lost newcomer, and we wait until no admission can still arrive.
-    @machines.truncate(newcomer)
-    @sent.retain(each => not (each.content is :admission(empty) and empty.controller == newcomer))
-    return :done
-  }
-
-  message = Message { to, content: :admission(Table.new(newcomer, newcomer + 1, history.nonce)) }
-  @sent.push_unique(message)
-  :admitting(if rng.chance(0.5) and @receive(message) { to + 1 } else { to })
-}
-
-fn Running.tell_a_table(edit self, edit rng: random.Rng) -> Join {
-  size = @machines.size
-  if edit @machines[rng.below(size)].live is some(live) { live.grow_cell_to(size) }
-  tables = @machines.filter_map(machine => machine.live)
-  if tables.all(each => each.controller_count == size) { :done } else { :telling }
-}
-
-fn Running.take_recovery_step(edit self, edit rng: random.Rng) {
-  @stage = match replace(edit @stage, :idle) {
-    :idle => {
-      if @losses() == 0 { return }
-      for edit machine in @machines { machine.keeps_acknowledged = true }
-      :copying([])
-    }
-    :copying(copies) => @copy_or_begin(copies, edit rng)
-    :visiting(recovery) => @visit_or_finish(recovery, edit rng)
-    :notifying(rebuilt, to) => @notify(rebuilt, to, edit rng)
-    :installing(rebuilt) => @install_a_part(rebuilt, edit rng)
-  }
-}
-
-fn Running.copy_or_begin(edit self, copies: [Backup<Int, 3>], edit rng: random.Rng) -> Stage {
-  uncopied = @chain.filter(backup => not copies.any(each => each.parity == backup.parity))
-  if rng.choice(uncopied) is some(backup) { return :copying(copies + [backup]) }
-
-  var recovery = Recovery.begin(@machines.size, @lost_tables(), copies)
-  @largest = copies.map(each => each.slot_count()).max() else 0
-  for controller in @lost_tables() {
-    @catch_up(edit recovery, @machines[controller].kept_by_backup)
-  }
-
-  :visiting(recovery)
-}
-
-fn Running.catch_up(edit self, edit recovery: Recovery<Int, 3>, updates: [Update<Int, 3>]) {
-  for update in updates {
-    if recovery.apply(update) == :applied {
-      @largest = max(@largest, @machines[update.controller].versions[update.number].size)
-    }
-
-    expect recovery.slot_count() <= 2 * @largest
-  }
-}
-
-fn Running.visit_or_finish(
-  edit self,
-  take recovery: Recovery<Int, 3>,
-  edit rng: random.Rng,
-) -> Stage {
-  controller = rng.choice(recovery.awaited()) else return :notifying(recovery.finish(), first)
-  @catch_up(edit recovery, @machines[controller].kept)
-  edit machine = @machines[controller]
-  live = machine.live else panic("only survivors are awaited")
-  recovery.hand_in(live)
-  @largest = max(@largest, live.entries.size)
-  expect recovery.slot_count() <= 2 * @largest
-  machine.keeps_acknowledged = false
-  :visiting(recovery)
-}
-
-fn is_behind(backup: Backup<Int, 3>, other: Backup<Int, 3>, controllers: Int) -> Bool {
-  for controller in 0..controllers {
-    count = backup.history(controller)?.count else panic("it's in the cell")
-    if other.history(controller) is some(history) and count < history.count { return true }
-  }
-
-  false
-}
-
-fn Running.notify(edit self, rebuilt: Rebuilt<Int, 3>, to: Int, edit rng: random.Rng) -> Stage {
-  if to == @chain.size { return :installing(rebuilt) }
-  if rebuilt.backups.any(backup => is_behind(@chain[to], backup, @machines.size)) {
-    return :notifying(rebuilt, to)
-  }
-
-  message = Message { to, content: :notice(rebuilt.notice, @machines.size) }
-  @sent.push_unique(message)
-  if rng.chance(0.5) { return :notifying(rebuilt, to) }  // It's still on its way.
-  if @receive(message) { return :notifying(rebuilt, to + 1) }
-  if to == first { :idle } else { :notifying(rebuilt, to) }
-}
-
-fn Running.install_a_part(edit self, take rebuilt: Rebuilt<Int, 3>, edit rng: random.Rng) -> Stage {
-  if rng.chance(0.5) {
-    if rebuilt.backups.pop() is some(backup) { @chain.push(backup) }
-  } else if rebuilt.tables.pop() is some(each) {
-    edit machine = @machines[each.controller]
-    count = each.history.count
-    expect count >= machine.acknowledged and each.entries == machine.versions[count]
-    machine.versions.truncate(count + 1)
-    machine.keeps_acknowledged = false
-    machine.live = each
-  }
-
-  if @losses() == 0 { :idle } else { :installing(rebuilt) }
-}
-
-// Each sender sends again what it has kept, and this time it arrives.
-fn Running.deliver_kept(edit self) {
-  for to in [first, second] {
-    for update in @machines.flat_map(each => if to == first {
-      each.kept
-    } else {
-      each.kept_by_backup
-    }) {
-      _ = @receive(Message { to, content: :update(update) })
-    }
-  }
-}
-
-// Once the network behaves, any join or recovery ends, and every update is acknowledged.
-fn Running.settle(edit self, edit rng: random.Rng) {
-  for _ in 0..200 {
-    @deliver_kept()
-    if @is_whole() { break }
-    @take_step(edit rng)
-  }
-
-  expect @is_whole()
-  tables = @machines.filter_map(machine => machine.live)
-  for at, machine in @machines {
-    // A rebuilt table may have updates whose senders were lost before they were acknowledged.
-    inherited = tables[at].history.rebuilt_at.last() else 0
-    expect max(machine.acknowledged, inherited) == machine.versions.size - 1
-  }
-
-  for backup in @chain { expect backup == Backup.new(backup.parity, tables) }
-}
-
-fn Running.take_random_turn(edit self, edit rng: random.Rng) {
-  controller = rng.below(@machines.size)
-  match rng.below(50) {
-    0 => @stage = :idle
-    1..=3 => @lose(rng.below(@machines.size + 2))
-    4..=6 => @change(controller, rng.below(4), none)
-    7..=13 => @change(controller, rng.below(4), [u8(rng.below(256)), 0, 1])
-    14 => @deliver_kept()
-    15..=31 => @take_step(edit rng)
-    else => {
-      recent = @sent.last_items(if rng.chance(0.8) { 4 } else { @sent.size })
-      if rng.choice(recent) is some(message) { _ = @receive(message) }
-    }
-  }
-}
+import ./machines { Running }
 
 test "a stepwise recovery loses no acknowledged update, whatever happens meanwhile" (seed: u32) {
   var running = Running.new(), rng = random.new(seed)
