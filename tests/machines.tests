@@ -4,11 +4,9 @@ import fusion { Backup, Controller, Notice, Rebuilt, Recovery, Table, Update }
 import random
 import ./cells { Cell, Value }
 
-const starting_size = 3
-
 // Places in the chain of backups.
-const first = 0
-const second = 1
+pub const first = 0
+pub const second = 1
 
 // A notice comes with the size that the cell had then.
 type Content = update(Update<Int, 3>) | notice(Notice, Int) | admission(Table<Int, 3>)
@@ -23,7 +21,17 @@ data Machine {
   kept: List<Update<Int, 3>> = [],
   kept_by_backup: List<Update<Int, 3>> = [],
   keeps_acknowledged: Bool = false,
+  saved: Saved?,
 }
+
+// What a controller has after a restart.
+data Saved { live: Table<Int, 3>, kept: List<Update<Int, 3>> }
+
+fn Machine.new(empty: Table<Int, 3>) -> Machine {
+  Machine { live: empty, versions: [Map()], saved: Saved { live: empty, kept: [] } }
+}
+
+fn Machine.save(edit self) { @saved = @live.map(live => Saved { live, kept: @kept }) }
 
 type Stage =
   | idle
@@ -45,18 +53,21 @@ pub type Running {
   // Any message that was ever sent may arrive at any time, even after its sender is lost.
   sent: List<Message> = [],
   stage: Stage = :idle,
+  // The latest recovery as it was just before it finished, unless it was abandoned.
+  saved_recovery: Recovery<Int, 3>? = none,
   join: Join = :done,
   // The size of the largest table that this recovery has known of.
   largest: Int = 0,
 }
 
-pub fn Running.new() -> Running {
-  cell = Cell.new(starting_size)
-  machines = cell.tables.map(each => Machine { live: each, versions: [Map()] })
-  Running { machines, chain: cell.backups }
+pub fn Running.new(size: Int = 3) -> Running {
+  cell = Cell.new(size)
+  Running { machines: cell.tables.map(each => Machine.new(each)), chain: cell.backups }
 }
 
-fn Running.change(edit self, controller: Int, key: Int, value: Value?) {
+pub fn Running.live_table(self, controller: Int) -> Table<Int, 3>? { @machines[controller].live }
+
+pub fn Running.change(edit self, controller: Int, key: Int, value: Value?) {
   if controller == @machines.size - 1 and @join is :admitting(_) { return }
   edit machine = @machines[controller]
   edit live = machine.live else return
@@ -117,14 +128,15 @@ fn Running.lost_tables(self) -> List<Controller> {
 fn Running.losses(self) -> Int { @lost_tables().size + 2 - @chain.size }
 
 // Parts are numbered with the tables first, and then the backups.
-fn Running.lose(edit self, part: Int) {
+pub fn Running.lose(edit self, part: Int) {
   controllers = @machines.size
   if @losses() == 2 or part >= controllers + @chain.size { return }
-  @stage = :idle
+  @abandon_recovery()
   if @join is :admitting(_) { @join = :admitting(first) }
   if part < controllers {
     @machines[part].live = none
     @machines[part].kept.clear()
+    @machines[part].save()
     return
   }
 
@@ -135,6 +147,48 @@ fn Running.lose(edit self, part: Int) {
     for edit message in @sent { message.to = first }
     @sent.retain(message => message.content is not :notice(_, _))
   }
+}
+
+fn Running.abandon_recovery(edit self) {
+  if @stage is not :idle { @saved_recovery = none }
+  @stage = :idle
+}
+
+pub fn Running.restart_controller(edit self, controller: Int) {
+  saved = @machines[controller].saved else return
+  @abandon_recovery()
+  @machines[controller].live = none
+  @machines[controller].kept = saved.kept
+  if saved.live == Table<Int, 3>.new(controller, controller + 1, saved.live.history.nonce) {
+    for edit backup in @chain { _ = backup.admit(saved.live) }
+    @use_table(saved.live)
+    return
+  }
+
+  @close_connections(controller)
+  @deliver_kept()
+  if @chain.all(backup => backup.history(controller) == saved.live.history) {
+    @use_table(saved.live)
+  } else {
+    @machines[controller].kept.clear()
+    @machines[controller].save()
+  }
+}
+
+// Nothing that the controller has sent so far can still arrive.
+fn Running.close_connections(edit self, controller: Int) {
+  @sent.retain(
+    each => not (each.to == first
+      and each.content is :update(update)
+      and update.controller == controller)
+  )
+}
+
+// The recovery's machine doesn't know how far it had got, so it finishes again.
+pub fn Running.restart_recovery(edit self) {
+  @stage = :idle
+  recovery = @saved_recovery else return
+  @stage = :visiting(recovery)
 }
 
 // A join is finished on the survivors before any recovery begins.
@@ -151,7 +205,7 @@ fn Running.is_whole(self) -> Bool { @losses() == 0 and @join == :done }
 pub fn Running.begin_join(edit self, nonce: u64) {
   if not @is_whole() { return }
   size = @machines.size
-  @machines.push(Machine { live: Table<Int, 3>.new(size, size + 1, nonce), versions: [Map()] })
+  @machines.push(Machine.new(Table.new(size, size + 1, nonce)))
   @join = :admitting(first)
 }
 
@@ -182,6 +236,7 @@ fn Running.take_recovery_step(edit self, edit rng: random.Rng) {
   @stage = match replace(edit @stage, :idle) {
     :idle => {
       if @losses() == 0 { return }
+      @saved_recovery = none
       for edit machine in @machines { machine.keeps_acknowledged = true }
       :copying([])
     }
@@ -220,7 +275,11 @@ fn Running.visit_or_finish(
   take recovery: Recovery<Int, 3>,
   edit rng: random.Rng,
 ) -> Stage {
-  controller = rng.choice(recovery.awaited()) else return :notifying(recovery.finish(), first)
+  controller = rng.choice(recovery.awaited()) else {
+    @saved_recovery = recovery
+    return :notifying(recovery.finish(), first)
+  }
+
   @catch_up(edit recovery, @machines[controller].kept)
   edit machine = @machines[controller]
   live = machine.live else panic("only survivors are awaited")
@@ -257,19 +316,33 @@ fn Running.install_a_part(edit self, take rebuilt: Rebuilt<Int, 3>, edit rng: ra
   if rng.chance(0.5) {
     if rebuilt.backups.pop() is some(backup) { @chain.push(backup) }
   } else if rebuilt.tables.pop() is some(each) {
-    edit machine = @machines[each.controller]
-    count = each.history.count
-    expect count >= machine.acknowledged and each.entries == machine.versions[count]
-    machine.versions.truncate(count + 1)
-    machine.keeps_acknowledged = false
-    machine.live = each
+    @machines[each.controller].keeps_acknowledged = false
+    @use_table(each)
   }
 
-  if @losses() == 0 { :idle } else { :installing(rebuilt) }
+  if rebuilt.tables.is_empty() and rebuilt.backups.is_empty() {
+    :idle
+  } else {
+    :installing(rebuilt)
+  }
+}
+
+fn Running.use_table(edit self, offered: Table<Int, 3>) {
+  edit machine = @machines[offered.controller]
+  count = offered.history.count
+  expect count >= machine.acknowledged and offered.entries == machine.versions[count]
+  machine.versions.truncate(count + 1)
+  machine.live = offered
+  machine.save()
+}
+
+// Takes the rest of the steps of the recovery that's under way.
+pub fn Running.end_recovery(edit self, edit rng: random.Rng) {
+  while @stage is not :idle { @take_step(edit rng) }
 }
 
 // Each sender sends again what it has kept, and this time it arrives.
-fn Running.deliver_kept(edit self) {
+pub fn Running.deliver_kept(edit self) {
   for to in [first, second] {
     for update in @machines.flat_map(each => if to == first {
       each.kept
@@ -303,7 +376,7 @@ pub fn Running.settle(edit self, edit rng: random.Rng) {
 pub fn Running.take_random_turn(edit self, edit rng: random.Rng) {
   controller = rng.below(@machines.size)
   match rng.below(50) {
-    0 => @stage = :idle
+    0 => @abandon_recovery()
     1..=3 => @lose(rng.below(@machines.size + 2))
     4..=6 => @change(controller, rng.below(4), none)
     7..=13 => @change(controller, rng.below(4), [u8(rng.below(256)), 0, 1])

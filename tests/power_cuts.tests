@@ -1,0 +1,62 @@
+// Machines restart with only what README.md tells them to save, and follow its steps.
+import random
+import ./machines { Running }
+
+// Controllers 0 and 1 have each had one put acknowledged.
+fn four_controllers() -> Running {
+  var cell = Running.new(4)
+  put(edit cell, 0, 'a', 1)
+  put(edit cell, 1, 'b', 2)
+  cell
+}
+
+fn put(edit cell: Running, controller: Int, key: u8, byte: u8) {
+  cell.change(controller, key, [byte; 3])
+  cell.deliver_kept()
+}
+
+fn contents(cell: Running, controller: Int) -> Text {
+  live = cell.live_table(controller) else return "lost"
+  live.entries.map((key, value) => "{Char(u8(key))}={value[0].hex(2)}").join(" ")
+}
+
+fn after_losing(take cell: Running, lost: [Int], edit rng: random.Rng) -> List<Text> {
+  for controller in lost { cell.lose(controller) }
+  cell.settle(edit rng)
+  lost.map(controller => contents(cell, controller))
+}
+
+test "a saved recovery that's finished again doesn't bring its old table back" {
+  var cell = four_controllers(), rng = random.new(1)
+  cell.lose(0)
+  cell.settle(edit rng)
+  put(edit cell, 0, 'a', 5)
+  put(edit cell, 0, 'a', 6)
+
+  cell.lose(0)
+  cell.restart_recovery()
+  cell.end_recovery(edit rng)
+  expect contents(cell, 0) == "lost"
+
+  cell.settle(edit rng)
+  expect contents(cell, 0) == "a=06"
+  put(edit cell, 0, 'z', 9)
+  expect cell.live_table(0)?.history.count == 4
+  expect after_losing(cell, [0, 1], edit rng) == ["a=06 z=09", "b=02"]
+}
+
+test "a newcomer that's admitted again doesn't carry on with its empty table" {
+  var cell = four_controllers(), rng = random.new(1)
+  cell.begin_join(nonce: 104)
+  cell.settle(edit rng)
+  put(edit cell, 4, 'x', 7)
+  put(edit cell, 4, 'y', 8)
+
+  cell.restart_controller(4)
+  expect contents(cell, 4) == "lost"
+
+  cell.settle(edit rng)
+  put(edit cell, 4, 'z', 9)
+  expect cell.live_table(4)?.history.count == 3
+  expect after_losing(cell, [0, 4], edit rng) == ["a=01", "x=07 y=08 z=09"]
+}
