@@ -22,16 +22,29 @@ data Machine {
   kept_by_backup: List<Update<Int, 3>> = [],
   keeps_acknowledged: Bool = false,
   saved: Saved?,
+  saves_each_change: Bool = false,
 }
 
 // What a controller has after a restart.
-data Saved { live: Table<Int, 3>, kept: List<Update<Int, 3>> }
-
-fn Machine.new(empty: Table<Int, 3>) -> Machine {
-  Machine { live: empty, versions: [Map()], saved: Saved { live: empty, kept: [] } }
+data Saved {
+  live: Table<Int, 3>,
+  kept: List<Update<Int, 3>> = [],
+  keeps_acknowledged: Bool = false,
 }
 
-fn Machine.save(edit self) { @saved = @live.map(live => Saved { live, kept: @kept }) }
+fn Machine.new(empty: Table<Int, 3>) -> Machine {
+  Machine { live: empty, versions: [Map()], saved: Saved { live: empty } }
+}
+
+fn Machine.save(edit self) {
+  @saved = @live.map(live => Saved { live, kept: @kept, keeps_acknowledged: @keeps_acknowledged })
+}
+
+fn Machine.drop_table(edit self) {
+  @live = none
+  @kept.clear()
+  @save()
+}
 
 type Stage =
   | idle
@@ -82,6 +95,7 @@ pub fn Running.change(edit self, controller: Int, key: Int, value: Value?) {
 
   machine.versions.push(mirror)
   machine.kept.push(update)
+  if machine.saves_each_change { machine.save() }
   @sent.push(Message { to: first, content: :update(update) })
 }
 
@@ -134,9 +148,7 @@ pub fn Running.lose(edit self, part: Int) {
   @abandon_recovery()
   if @join is :admitting(_) { @join = :admitting(first) }
   if part < controllers {
-    @machines[part].live = none
-    @machines[part].kept.clear()
-    @machines[part].save()
+    @machines[part].drop_table()
     return
   }
 
@@ -156,9 +168,14 @@ fn Running.abandon_recovery(edit self) {
 
 pub fn Running.restart_controller(edit self, controller: Int) {
   saved = @machines[controller].saved else return
-  @abandon_recovery()
+  if not @machines[controller].saves_each_change {
+    if @losses() == 2 { return }  // This could be a third loss.
+    @abandon_recovery()
+  }
+
   @machines[controller].live = none
   @machines[controller].kept = saved.kept
+  @machines[controller].keeps_acknowledged = saved.keeps_acknowledged
   if saved.live == Table<Int, 3>.new(controller, controller + 1, saved.live.history.nonce) {
     for edit backup in @chain { _ = backup.admit(saved.live) }
     @use_table(saved.live)
@@ -170,8 +187,8 @@ pub fn Running.restart_controller(edit self, controller: Int) {
   if @chain.all(backup => backup.history(controller) == saved.live.history) {
     @use_table(saved.live)
   } else {
-    @machines[controller].kept.clear()
-    @machines[controller].save()
+    expect not @machines[controller].saves_each_change
+    @machines[controller].drop_table()
   }
 }
 
@@ -227,7 +244,9 @@ fn Running.admit(edit self, to: Int, edit rng: random.Rng) -> Join {
 
 fn Running.tell_a_table(edit self, edit rng: random.Rng) -> Join {
   size = @machines.size
-  if edit @machines[rng.below(size)].live is some(live) { live.grow_cell_to(size) }
+  edit told = @machines[rng.below(size)]
+  if edit told.live is some(live) { live.grow_cell_to(size) }
+  told.save()
   tables = @machines.filter_map(machine => machine.live)
   if tables.all(each => each.controller_count == size) { :done } else { :telling }
 }
@@ -237,7 +256,11 @@ fn Running.take_recovery_step(edit self, edit rng: random.Rng) {
     :idle => {
       if @losses() == 0 { return }
       @saved_recovery = none
-      for edit machine in @machines { machine.keeps_acknowledged = true }
+      for edit machine in @machines {
+        machine.keeps_acknowledged = true
+        machine.save()
+      }
+
       :copying([])
     }
     :copying(copies) => @copy_or_begin(copies, edit rng)
@@ -314,7 +337,7 @@ fn Running.notify(edit self, rebuilt: Rebuilt<Int, 3>, to: Int, edit rng: random
 
 fn Running.install_a_part(edit self, take rebuilt: Rebuilt<Int, 3>, edit rng: random.Rng) -> Stage {
   if rng.chance(0.5) {
-    if rebuilt.backups.pop() is some(backup) { @chain.push(backup) }
+    if rebuilt.backups.pop() is some(backup) { @use_backup(backup) }
   } else if rebuilt.tables.pop() is some(each) {
     @machines[each.controller].keeps_acknowledged = false
     @use_table(each)
@@ -334,6 +357,18 @@ fn Running.use_table(edit self, offered: Table<Int, 3>) {
   machine.versions.truncate(count + 1)
   machine.live = offered
   machine.save()
+}
+
+fn Running.use_backup(edit self, offered: Backup<Int, 3>) {
+  for controller, machine in @machines {
+    expect offered.history(controller) is some(history) and history.count >= machine.acknowledged
+  }
+
+  if @chain.find_where(backup => backup.parity == offered.parity) is some(at) {
+    @chain[at] = offered
+  } else {
+    @chain.push(offered)
+  }
 }
 
 // Takes the rest of the steps of the recovery that's under way.
@@ -386,5 +421,17 @@ pub fn Running.take_random_turn(edit self, edit rng: random.Rng) {
       recent = @sent.last_items(if rng.chance(0.8) { 4 } else { @sent.size })
       if rng.choice(recent) is some(message) { _ = @receive(message) }
     }
+  }
+}
+
+pub fn Running.restart_at_random(edit self, edit rng: random.Rng) {
+  controller = rng.below(@machines.size)
+  match rng.below(4) {
+    0 => {
+      @machines[controller].saves_each_change = rng.chance(0.5)
+      @machines[controller].save()
+    }
+    1 => @restart_recovery()
+    else => @restart_controller(controller)
   }
 }

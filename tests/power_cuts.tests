@@ -60,3 +60,14 @@ test "a newcomer that's admitted again doesn't carry on with its empty table" {
   expect cell.live_table(4)?.history.count == 3
   expect after_losing(cell, [0, 4], edit rng) == ["a=01", "x=07 y=08 z=09"]
 }
+
+test "no acknowledged update is lost, whichever machines restart at any step" (seed: u32) {
+  var cell = Running.new(), rng = random.new(seed)
+  for _ in 0..400 {
+    if rng.chance(0.02) { cell.begin_join(nonce: rng.next()) }
+    while rng.chance(0.15) { cell.restart_at_random(edit rng) }
+    cell.take_random_turn(edit rng)
+  }
+
+  cell.settle(edit rng)
+}
