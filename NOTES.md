@@ -22,8 +22,9 @@
 16. Checksums are my job, on all the bytes that I save or send. The package adds none, and damaged bytes may still decode.
 17. After both steps of a join, every table and backup has the same bytes as if the newcomer had been there from the start.
 18. Joining changes no older table's keys, values or history, and no backup's slots. The older controllers keep changing their tables throughout.
+19. If I follow README.md's steps, no outdated table or backup goes into use, whether it comes from a save, a join or a recovery that's finished again.
 
-Rules 4, 8 and 9 rest on a hash, and README.md says how rarely it misses. Rule 1 rests on README.md's steps for recovering across machines, for a loss during a join, and for starting from a saved table or backup.
+Rules 4, 8 and 9 rest on a hash, and README.md says how rarely it misses. Rule 1 rests on README.md's steps for recovering across machines, for a loss during a join, and for saving and restarting. It then holds wherever a machine restarts from what it was told to save.
 
 ## Other rules
 - A `put` of the value that a key already has is still an update, and has to be delivered.

@@ -41,7 +41,7 @@ demo/main.stet is a longer example. A key is any type that a Map accepts and `by
 ### Across machines
 1. **Send each update along a chain:** from its controller to one backup, and from there to the other, which acknowledges it. Each sender keeps the update until then, and sends it again as needed. That way, if controllers are lost, the second backup can always catch up with the first.
 2. **Before `recover`,** finish any join that has begun, pause changes, and deliver what the survivors have kept. Then give the backups no more updates until the new ones are installed. A late one from a lost table would be acknowledged, and then overwritten. `:disagreement` names a controller whose updates haven't all arrived or differ among the survivors, or whose table has already been replaced. If only one table is lost, you can instead leave out a backup that lags, and it's rebuilt too.
-3. **After `recover`,** install the rebuilt tables and *both* backups, since those now refuse late updates from the lost tables. A machine that saves its part has to save the new one at once. Install the backups before a rebuilt table makes a change. If you recovered again from the old backups, they couldn't tell the two rebuilt tables apart, and the second would be like one that started from a saved table.
+3. **After `recover`,** install the rebuilt tables and *both* backups, since those now refuse late updates from the lost tables. A machine that saves its part has to save the new one at once. Install the backups before a rebuilt table makes a change. If you recovered again from the old backups, they couldn't tell the two rebuilt tables apart, and the second would be outdated.
 4. **If installing is cut short,** recover again from what the machines now have. A backup that wasn't reached is still good, as long as no rebuilt table has made a change.
 
 ### Recovering while the cell runs
@@ -92,14 +92,14 @@ fn main() {
 
 A call that's refused changes nothing, so you can try again.
 
-Across machines, send updates along the chain as above, finish any join that has begun, and run one recovery at a time. Once you've called a part lost, keep it out of use. If a backup is lost, the other is *the first backup* from then on, and goes on applying updates. Nothing is acknowledged until there are two again, so the senders keep every update for the new one.
+Across machines, send updates along the chain as above, finish any join that has begun, and run one recovery at a time. Once you've called a part lost, keep it out of use, even if its machine starts again. If a backup is lost, the other is *the first backup* from then on, and goes on applying updates. Nothing is acknowledged until there are two again, so the senders keep every update for the new one.
 
 1. **Start keeping updates,** even once they're acknowledged, before you copy either backup. That includes those that are unacknowledged now. Each surviving controller keeps its own until its table is in. The first backup's machine keeps the lost tables' until step 6.
 2. **Begin with new copies** of the surviving backups, made at any moments after that. Then `apply` the lost tables' updates that the first backup has kept, in order.
 3. **Visit each controller that's awaited.** `apply` the updates that it has kept, in order, and `hand_in` its table before the next change.
 4. **Finish.** If that rebuilds one backup, wait until the surviving one has caught up with it, so that its `history(controller)` has at least the same `count` for each controller. Otherwise the new one could have an update that nobody is left to send to the other.
-5. **Give the notice to the first backup,** and to the second only once the first has accepted. In the other order, the first could apply a late update that the second has shut out, and they'd never agree again. A machine that saves its backup has to save it before it answers.
-6. **Put the rebuilt parts into use,** once every surviving backup has accepted. A machine that saves its part has to save the new one at once. A rebuilt backup joins the *end* of the chain, whichever its parity, and takes updates only from the machine before it. The senders send what they've kept again, as usual.
+5. **Give the notice to the first backup,** and to the second only once the first has accepted. In the other order, the first could apply a late update that the second has shut out, and they'd never agree again.
+6. **Put the rebuilt parts into use by [the rule](#putting-a-table-or-a-backup-into-use),** once every surviving backup has accepted. A rebuilt backup joins the *end* of the chain, whichever its parity, and takes updates only from the machine before it. The senders send what they've kept again, as usual.
 
 If something goes wrong:
 - **The first backup refuses the notice.** Most likely, a lost table's late update got there before it. Don't give it to the second. Begin again, and the new table will have that update.
@@ -138,10 +138,10 @@ fn main() {
 | A backup's `admit(table)` | Admits the newcomer's empty table with `:applied`, or `:repeated` if it has that number with the same nonce. With another nonce, it fails with `:disagreement`. But first it fails with `:not_one_cell` if the table has made a change or been rebuilt, isn't the last of its own cell, or would skip a number. A refusal is a `RecoveryRefused`, and changes nothing. |
 | A table's `grow_cell_to(controller_count)` | Tells it the cell's new size, and makes no update. A size that's no larger than its own changes nothing. |
 
-Across machines, run one join at a time, and don't start one during a recovery. A machine that saves its part has to save it before it answers.
+Across machines, run one join at a time, and don't start one during a recovery.
 
 1. **Start the newcomer's table,** for a cell that's one larger.
-2. **Have the first backup `admit` it, and then the second.** If an answer is lost, send it again. Once both have admitted it, the newcomer may make changes.
+2. **Have the first backup `admit` it, and then the second.** If an answer is lost, send it again. Once both have admitted it, and it has passed [the rule](#putting-a-table-or-a-backup-into-use), the newcomer may make changes.
 3. **Then tell each older table the new size.** Not sooner, since that can't be undone. If an answer is lost, tell it again.
 
 If something goes wrong:
@@ -150,25 +150,34 @@ If something goes wrong:
 - **A backup refuses with `:disagreement`.** An earlier newcomer has that number. Finish its join, as above, and then take the next. If the two backups have admitted different newcomers, count the second backup as lost.
 - **A join overtakes a stepwise recovery.** Abandon the recovery, finish the join, and begin again at the new size.
 
-### Starting from a saved table
-A saved table may be behind the backups, and would then give its next changes numbers that are taken. So before it makes a change:
+### Putting a table or a backup into use
+**The rule: a part goes into use only if its history equals that of each backup that's in use, and of any part that it would replace.** That goes for a table that's read from a save or has just been admitted, and for every table and backup that a recovery rebuilds. A backup's answer to a notice or an admission is no substitute, since those are repeats however old the part is.
 
-1. **Compare its `history` with `history(controller)` of both backups.** If they're all equal, and no update that it made after saving can still arrive, carry on.
-2. **Otherwise treat the table as lost:** leave it out of `recover`, and use the one that's rebuilt. That also shuts out its late updates. If the backups have different updates from it, and neither can catch up, leave out one of them too.
+- **For a table,** wait until the backups have any updates that were saved with it, or one is refused for good. Then compare its `history` with each backup's `history(controller)`. With both backups lost, you can only trust a table that was saved at each change.
+- **For a backup,** compare `history(controller)` for every controller, once it has applied the updates that the first backup's machine has kept. That machine sends those together with its histories, so the cell can keep running. If no backup is in use, each controller sends its own instead, and the new backup's machine keeps the updates.
 
-If you carry on with a table that was saved before a join, tell it the cell's size again.
+Save a part that passes before you use it. One that differs is *outdated*. Drop it, along with any updates that were saved with it. If that leaves its place empty, it counts as one of the two losses, and you begin a new recovery. If the backups have different updates from an outdated table, and neither can catch up, leave out one of them too.
 
-A table that's rebuilt counts as one of the two losses. If more controllers may restart at once, have each save its table and its unacknowledged updates before it sends one, and send those again when it starts.
+### Saving and restarting
+Each save has to be all or nothing, and has to survive a power cut before the machine goes on.
 
+| Machine | What it saves | What it does when it starts |
+|-|-|-|
+| A controller | Its table, the updates that it's keeping, and whether a recovery has asked it to keep acknowledged ones. It saves them together, before it sends an update or an admission, or answers any step. | If it's a newcomer whose table is still unused, it has the backups admit that again. It sends its kept updates again, and follows the rule before it makes a change or counts as a survivor. With no saved table, its table is lost. |
+| A backup's | Its backup and its place in the chain, before it passes on, acknowledges or answers anything. | It carries on, and its backup stays in use. A backup that was saved any less often is lost, since recovery might give you a lost table's older contents from it. |
+| The one that runs a recovery or a join | It needn't save anything. It may save its latest `Recovery`, and erases that before it abandons it or begins another. | It finishes any join that a backup has admitted. Then it carries on with its saved recovery, whose parts have to pass the rule. If it has none, or a step is refused, it begins again for whatever is still lost. |
+
+If a table that passes the rule is from before a join, tell it the cell's size again.
+
+With those saves, any number of machines may restart at once, and no part is lost. A controller may save its changes less often, but then each of its restarts may cost you its table. It may also have sent updates that it no longer knows of, which the rule can't see while they're on their way. So **if a controller starts with no table, or one that may not be its latest,** it first makes sure that no backup can still receive what it sent, as by having its old connections closed. It also has any recovery abandoned that counts it as a survivor. If it can't make sure, its table is lost, and it only takes one from a recovery that began after it started.
+
+### If an outdated table is used
 If a table goes back and makes the very same changes again, they're repeats, and it carries on. If it makes different ones:
-- A backup refuses as `:diverged` an update that has its latest number but isn't that update, and one that's numbered next but follows other changes. Sending it again won't help, so rebuild the table as in step 2.
+- A backup refuses as `:diverged` an update that has its latest number but isn't that update, and one that's numbered next but follows other changes. Sending it again won't help, so treat the table as lost.
 - Recovery refuses survivors that have different updates from it, with a `:disagreement` that names the controller, even if their counts are equal.
-- **A different update with a still older number may be called `:repeated`,** since backups keep no log. It isn't applied, and a rebuilt table won't have it. So `:repeated` only acknowledges an update if its table was started as above.
+- **A different update with a still older number may be called `:repeated`,** since backups keep no log. It isn't applied, and a rebuilt table won't have it. So `:repeated` only acknowledges an update if its table passed the rule.
 
 These checks compare a 64-bit hash of all of a table's changes, made with XXH64. They miss by chance about once in 2^64 (1.8 × 10^19), for each update since the changes began to differ. The hash guards against accidents, and not against someone who chooses changes to defeat it. It sees a key as `bytes` writes it, so different keys need different bytes.
-
-### Starting from a saved backup
-Treat a saved backup as lost, unless its machine saves it before passing on or acknowledging each update. Recovery can't tell that it's behind on a lost table, unless the other backup is ahead of it, and would give you that table's older contents.
 
 ## Speed
 Measured by bench/main.stet, on one core of a Xeon with AVX-512, where runs vary by up to half. An update's time covers the table and both backups, without encoding. The table hashes just the new value and any new key, and the backups hash nothing.
@@ -236,6 +245,7 @@ sums.stet says what it means to be *a backup of* some tables: it has each table'
 - **That the steps for recovering while the cell runs lose no acknowledged update.** tests/running.tests follows them on such a network, while parts are lost and recoveries are abandoned at any point.
 - **That both kinds of recovery give the same bytes** if nothing changes meanwhile, and refuse the same disagreements. tests/recovery.tests and tests/logged.tests run both.
 - **That the steps for adding a controller lose no acknowledged update,** on the same network, with parts lost at any step. That's in tests/running.tests too.
+- **That no acknowledged update is lost when machines restart** from what they were told to save. tests/power_cuts.tests restarts them at any step of a recovery or a join, on the same network.
 - **That a cell that grew has the same bytes as one that was always as large,** even with recoveries between its joins. tests/growing.tests runs the two side by side.
 - That a stepwise recovery's bytes are at most a tenth more than the two backups' in a large cell. test/stepwise.stet checks that at each step, with 255 controllers.
 - **The bytes of updates, tables, backups, recoveries and notices.** tests/formats.tests pins them and the hash's value, so that builds keep agreeing with each other and with what's been saved.

@@ -71,6 +71,8 @@ pub type Running {
   join: Join = :done,
   // The size of the largest table that this recovery has known of.
   largest: Int = 0,
+  // How many of the parts that recoveries rebuilt were found to be outdated.
+  pub readonly parts_kept_out: Int = 0,
 }
 
 pub fn Running.new(size: Int = 3) -> Running {
@@ -168,26 +170,24 @@ fn Running.abandon_recovery(edit self) {
 
 pub fn Running.restart_controller(edit self, controller: Int) {
   saved = @machines[controller].saved else return
-  if not @machines[controller].saves_each_change {
+  saves_each_change = @machines[controller].saves_each_change
+  if not saves_each_change {
     if @losses() == 2 { return }  // This could be a third loss.
     @abandon_recovery()
+    @close_connections(controller)
   }
 
-  @machines[controller].live = none
-  @machines[controller].kept = saved.kept
-  @machines[controller].keeps_acknowledged = saved.keeps_acknowledged
+  edit machine = @machines[controller]
+  machine.live = none
+  machine.kept = saved.kept
+  machine.keeps_acknowledged = saved.keeps_acknowledged
   if saved.live == Table<Int, 3>.new(controller, controller + 1, saved.live.history.nonce) {
     for edit backup in @chain { _ = backup.admit(saved.live) }
-    @use_table(saved.live)
-    return
   }
 
-  @close_connections(controller)
   @deliver_kept()
-  if @chain.all(backup => backup.history(controller) == saved.live.history) {
-    @use_table(saved.live)
-  } else {
-    expect not @machines[controller].saves_each_change
+  if not @use_table(saved.live) {
+    expect not saves_each_change
     @machines[controller].drop_table()
   }
 }
@@ -205,6 +205,7 @@ fn Running.close_connections(edit self, controller: Int) {
 pub fn Running.restart_recovery(edit self) {
   @stage = :idle
   recovery = @saved_recovery else return
+  for controller in @lost_tables() { @close_connections(controller) }
   @stage = :visiting(recovery)
 }
 
@@ -337,31 +338,46 @@ fn Running.notify(edit self, rebuilt: Rebuilt<Int, 3>, to: Int, edit rng: random
 
 fn Running.install_a_part(edit self, take rebuilt: Rebuilt<Int, 3>, edit rng: random.Rng) -> Stage {
   if rng.chance(0.5) {
-    if rebuilt.backups.pop() is some(backup) { @use_backup(backup) }
+    if rebuilt.backups.pop() is some(backup) and not @use_backup(backup) { @parts_kept_out += 1 }
   } else if rebuilt.tables.pop() is some(each) {
     @machines[each.controller].keeps_acknowledged = false
-    @use_table(each)
+    if not @use_table(each) { @parts_kept_out += 1 }
   }
 
-  if rebuilt.tables.is_empty() and rebuilt.backups.is_empty() {
-    :idle
-  } else {
-    :installing(rebuilt)
-  }
+  if rebuilt.tables.size + rebuilt.backups.size == 0 { :idle } else { :installing(rebuilt) }
 }
 
-fn Running.use_table(edit self, offered: Table<Int, 3>) {
-  edit machine = @machines[offered.controller]
+// This and `use_backup` are README.md's rule. They return whether the part went into use.
+fn Running.use_table(edit self, take offered: Table<Int, 3>) -> Bool {
+  controller = offered.controller
+  if @chain.any(backup => backup.history(controller) != offered.history) { return false }
+  if @live_table(controller) is some(live) and live.history != offered.history { return false }
+
+  if @join is not :admitting(_) { offered.grow_cell_to(@machines.size) }
+  edit machine = @machines[controller]
   count = offered.history.count
   expect count >= machine.acknowledged and offered.entries == machine.versions[count]
   machine.versions.truncate(count + 1)
   machine.live = offered
   machine.save()
+  true
 }
 
-fn Running.use_backup(edit self, offered: Backup<Int, 3>) {
+fn Running.use_backup(edit self, take offered: Backup<Int, 3>) -> Bool {
+  is_alone = @chain.is_empty()
   for controller, machine in @machines {
+    for update in if is_alone { machine.kept } else { machine.kept_by_backup } {
+      _ = offered.apply(update) catch _ { return false }
+    }
+
+    history = offered.history(controller) else return false
+    if is_alone and machine.live?.history != history { return false }
+    if @chain.any(backup => backup.history(controller) != history) { return false }
+  }
+
+  for controller, edit machine in @machines {
     expect offered.history(controller) is some(history) and history.count >= machine.acknowledged
+    if is_alone { machine.kept_by_backup = machine.kept }
   }
 
   if @chain.find_where(backup => backup.parity == offered.parity) is some(at) {
@@ -369,6 +385,8 @@ fn Running.use_backup(edit self, offered: Backup<Int, 3>) {
   } else {
     @chain.push(offered)
   }
+
+  true
 }
 
 // Takes the rest of the steps of the recovery that's under way.

@@ -36,7 +36,7 @@ test "a saved recovery that's finished again doesn't bring its old table back" {
   cell.lose(0)
   cell.restart_recovery()
   cell.end_recovery(edit rng)
-  expect contents(cell, 0) == "lost"
+  expect cell.parts_kept_out == 1 and contents(cell, 0) == "lost"
 
   cell.settle(edit rng)
   expect contents(cell, 0) == "a=06"

@@ -7,6 +7,7 @@ test "a stepwise recovery loses no acknowledged update, whatever happens meanwhi
   var running = Running.new(), rng = random.new(seed)
   for _ in 0..400 { running.take_random_turn(edit rng) }
   running.settle(edit rng)
+  expect running.parts_kept_out == 0
 }
 
 test "a join loses no acknowledged update, whatever happens meanwhile" (seed: u32) {
@@ -17,4 +18,5 @@ test "a join loses no acknowledged update, whatever happens meanwhile" (seed: u3
   }
 
   running.settle(edit rng)
+  expect running.parts_kept_out == 0
 }
