@@ -52,7 +52,9 @@ type Stage =
   | visiting(Recovery<Int, 3>)
   // This has the place of the backup that's to accept the notice next.
   | notifying(Rebuilt<Int, 3>, Int)
-  | installing(Rebuilt<Int, 3>)
+  // After `recover`, this has what's still to replace the surviving backups, and the rebuilt parts.
+  | replacing(List<Backup<Int, 3>>, Cell)
+  | installing(Cell)
 
 type Join =
   | done
@@ -66,6 +68,9 @@ pub type Running {
   // Any message that was ever sent may arrive at any time, even after its sender is lost.
   sent: List<Message> = [],
   stage: Stage = :idle,
+  // Whether the next recovery has the whole cell on one machine.
+  pub recovers_at_once: Bool = false,
+  is_paused: Bool = false,
   // The latest recovery as it was just before it finished, unless it was abandoned.
   saved_recovery: Recovery<Int, 3>? = none,
   join: Join = :done,
@@ -83,7 +88,7 @@ pub fn Running.new(size: Int = 3) -> Running {
 pub fn Running.live_table(self, controller: Int) -> Table<Int, 3>? { @machines[controller].live }
 
 pub fn Running.change(edit self, controller: Int, key: Int, value: Value?) {
-  if controller == @machines.size - 1 and @join is :admitting(_) { return }
+  if @is_paused or (controller == @machines.size - 1 and @join is :admitting(_)) { return }
   edit machine = @machines[controller]
   edit live = machine.live else return
   var mirror = copy machine.versions[machine.versions.size - 1]
@@ -112,6 +117,7 @@ fn Running.receive(edit self, message: Message) -> Bool {
       return false
     }
     :update(update) => {
+      if @is_paused { return false }
       _ = backup.apply(update) catch refusal {
         expect refusal is :out_of_order(_) | :superseded
         return false
@@ -257,6 +263,11 @@ fn Running.take_recovery_step(edit self, edit rng: random.Rng) {
     :idle => {
       if @losses() == 0 { return }
       @saved_recovery = none
+      if @recovers_at_once {
+        @stage = @recover_at_once()
+        return
+      }
+
       for edit machine in @machines {
         machine.keeps_acknowledged = true
         machine.save()
@@ -267,6 +278,7 @@ fn Running.take_recovery_step(edit self, edit rng: random.Rng) {
     :copying(copies) => @copy_or_begin(copies, edit rng)
     :visiting(recovery) => @visit_or_finish(recovery, edit rng)
     :notifying(rebuilt, to) => @notify(rebuilt, to, edit rng)
+    :replacing(backups, rebuilt) => @replace_a_backup(backups, rebuilt, edit rng)
     :installing(rebuilt) => @install_a_part(rebuilt, edit rng)
   }
 }
@@ -324,7 +336,10 @@ fn is_behind(backup: Backup<Int, 3>, other: Backup<Int, 3>, controllers: Int) ->
 }
 
 fn Running.notify(edit self, rebuilt: Rebuilt<Int, 3>, to: Int, edit rng: random.Rng) -> Stage {
-  if to == @chain.size { return :installing(rebuilt) }
+  if to == @chain.size {
+    return :installing(Cell { tables: rebuilt.tables, backups: rebuilt.backups })
+  }
+
   if rebuilt.backups.any(backup => is_behind(@chain[to], backup, @machines.size)) {
     return :notifying(rebuilt, to)
   }
@@ -336,7 +351,36 @@ fn Running.notify(edit self, rebuilt: Rebuilt<Int, 3>, to: Int, edit rng: random
   if to == first { :idle } else { :notifying(rebuilt, to) }
 }
 
-fn Running.install_a_part(edit self, take rebuilt: Rebuilt<Int, 3>, edit rng: random.Rng) -> Stage {
+fn Running.recover_at_once(edit self) -> Stage {
+  @is_paused = false
+  @deliver_kept()
+  @is_paused = true
+
+  var cell = Cell { tables: @machines.filter_map(machine => machine.live), backups: @chain }
+  cell.recover()
+  survivors = @chain.map(backup => cell.backups[Int(backup.parity)])
+  cell.tables.retain(each => @live_table(each.controller) is none)
+  cell.backups.retain(backup => not survivors.has(backup))
+  :replacing(survivors, cell)
+}
+
+fn Running.replace_a_backup(
+  edit self,
+  take backups: List<Backup<Int, 3>>,
+  rebuilt: Cell,
+  edit rng: random.Rng,
+) -> Stage {
+  rng.shuffle(edit backups)
+  newer = backups.pop() else return :installing(rebuilt)
+  for edit backup in @chain {
+    if backup.parity == newer.parity { backup = newer }
+  }
+
+  :replacing(backups, rebuilt)
+}
+
+fn Running.install_a_part(edit self, take rebuilt: Cell, edit rng: random.Rng) -> Stage {
+  @is_paused = false
   if rng.chance(0.5) {
     if rebuilt.backups.pop() is some(backup) and not @use_backup(backup) { @parts_kept_out += 1 }
   } else if rebuilt.tables.pop() is some(each) {

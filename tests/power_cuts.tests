@@ -64,6 +64,7 @@ test "a newcomer that's admitted again doesn't carry on with its empty table" {
 test "no acknowledged update is lost, whichever machines restart at any step" (seed: u32) {
   var cell = Running.new(), rng = random.new(seed)
   for _ in 0..400 {
+    cell.recovers_at_once = rng.chance(0.5)
     if rng.chance(0.02) { cell.begin_join(nonce: rng.next()) }
     while rng.chance(0.15) { cell.restart_at_random(edit rng) }
     cell.take_random_turn(edit rng)
