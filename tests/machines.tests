@@ -207,6 +207,13 @@ fn Running.close_connections(edit self, controller: Int) {
   )
 }
 
+// A backup is saved before each answer, so it comes back as it was.
+pub fn Running.restart_backup(edit self, place: Int) {
+  if place == first {
+    for edit machine in @machines { machine.kept_by_backup.clear() }
+  }
+}
+
 // The recovery's machine doesn't know how far it had got, so it finishes again.
 pub fn Running.restart_recovery(edit self) {
   @stage = :idle
@@ -440,15 +447,12 @@ pub fn Running.end_recovery(edit self, edit rng: random.Rng) {
 
 // Each sender sends again what it has kept, and this time it arrives.
 pub fn Running.deliver_kept(edit self) {
-  for to in [first, second] {
-    for update in @machines.flat_map(each => if to == first {
-      each.kept
-    } else {
-      each.kept_by_backup
-    }) {
-      _ = @receive(Message { to, content: :update(update) })
-    }
-  }
+  for to in [first, second] { @deliver_kept_to(to) }
+}
+
+pub fn Running.deliver_kept_to(edit self, to: Int) {
+  kept = @machines.flat_map(each => if to == first { each.kept } else { each.kept_by_backup })
+  for update in kept { _ = @receive(Message { to, content: :update(update) }) }
 }
 
 // Once the network behaves, any join or recovery ends, and every update is acknowledged.

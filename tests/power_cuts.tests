@@ -1,6 +1,6 @@
 // Machines restart with only what README.md tells them to save, and follow its steps.
 import random
-import ./machines { Running }
+import ./machines { Running, first }
 
 // Controllers 0 and 1 have each had one put acknowledged.
 fn four_controllers() -> Running {
@@ -59,6 +59,15 @@ test "a newcomer that's admitted again doesn't carry on with its empty table" {
   put(edit cell, 4, 'z', 9)
   expect cell.live_table(4)?.history.count == 3
   expect after_losing(cell, [0, 4], edit rng) == ["a=01", "x=07 y=08 z=09"]
+}
+
+test "two tables come back although the first backup restarted before passing an update on" {
+  var cell = four_controllers(), rng = random.new(1)
+  cell.recovers_at_once = each(true, false)
+  cell.change(0, 'e', [9; 3])
+  cell.deliver_kept_to(first)
+  cell.restart_backup(first)
+  expect after_losing(cell, [0, 1], edit rng) == ["a=01 e=09", "b=02"]
 }
 
 test "no acknowledged update is lost, whichever machines restart at any step" (seed: u32) {
