@@ -492,12 +492,14 @@ pub fn Running.take_random_turn(edit self, edit rng: random.Rng) {
 
 pub fn Running.restart_at_random(edit self, edit rng: random.Rng) {
   controller = rng.below(@machines.size)
-  match rng.below(4) {
+  match rng.below(6) {
     0 => {
       @machines[controller].saves_each_change = rng.chance(0.5)
       @machines[controller].save()
     }
     1 => @restart_recovery()
+    2 => @restart_backup(first)
+    3 => @restart_backup(second)
     else => @restart_controller(controller)
   }
 }
