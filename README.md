@@ -39,8 +39,8 @@ demo/main.stet is a longer example. A key is any type that a Map accepts and `by
 | `recover(edit tables, edit backups)` | Takes the survivors and adds what's missing, or fails with `RecoveryRefused`. A lost backup counts as one of the two losses. |
 
 ### Across machines
-1. **Send each update along a chain:** from its controller to one backup, and from there to the other, which acknowledges it. Each sender keeps the update until then, and sends it again as needed. That way, if controllers are lost, the second backup can always catch up with the first.
-2. **Before `recover`,** finish any join that has begun, pause changes, and deliver what the survivors have kept. Then give the backups no more updates until the new ones are installed. A late one from a lost table would be acknowledged, and then overwritten. `:disagreement` names a controller whose updates haven't all arrived or differ among the survivors, or whose table has already been replaced. If only one table is lost, you can instead leave out a backup that lags, and it's rebuilt too.
+1. **Send each update along a chain:** from its controller to one backup, and from there to the other, which acknowledges it. The first passes on just what it applies or calls a repeat. Both senders keep the update until it's acknowledged, [even through a restart](#saving-and-restarting), and send it again as needed. That way, if controllers are lost, the second backup can always catch up with the first.
+2. **Before `recover`,** finish any join that has begun, pause changes, and deliver what the surviving controllers and the first backup's machine have kept. Then give the backups no more updates until the new ones are installed. A late one from a lost table would be acknowledged, and then overwritten. `:disagreement` names a controller whose updates haven't all arrived or differ among the survivors, or whose table has already been replaced. If only one table is lost, you can instead leave out a backup that lags, and it's rebuilt too.
 3. **After `recover`,** install the rebuilt tables and *both* backups, since those now refuse late updates from the lost tables. A machine that saves its part has to save the new one at once. Install the backups before a rebuilt table makes a change. If you recovered again from the old backups, they couldn't tell the two rebuilt tables apart, and the second would be outdated.
 4. **If installing is cut short,** recover again from what the machines now have. A backup that wasn't reached is still good, as long as no rebuilt table has made a change.
 
@@ -164,12 +164,15 @@ Each save has to be all or nothing, and has to survive a power cut before the ma
 | Machine | What it saves | What it does when it starts |
 |-|-|-|
 | A controller | Its table, the updates that it's keeping, and whether a recovery has asked it to keep acknowledged ones. It saves them together, before it sends an update or an admission, or answers any step. | If it's a newcomer whose table is still unused, it has the backups admit that again. It sends its kept updates again, and follows the rule before it makes a change or counts as a survivor. With no saved table, its table is lost. |
-| A backup's | Its backup and its place in the chain, before it passes on, acknowledges or answers anything. | It carries on, and its backup stays in use. A backup that was saved any less often is lost, since recovery might give you a lost table's older contents from it. |
+| The first backup's | Its backup, its place in the chain, **the updates that it's keeping,** and whether a recovery has asked it to keep acknowledged ones. It saves them together, before it passes an update on or answers any step. | Its backup stays in use. It sends its kept updates to the second again, even if their tables are lost. |
+| The second backup's | Its backup and its place in the chain, before it acknowledges an update or answers any step. | Its backup stays in use. |
 | The one that runs a recovery or a join | It needn't save anything. It may save its latest `Recovery`, and erases that before it abandons it or begins another. | It finishes any join that a backup has admitted. Then it carries on with its saved recovery, whose parts have to pass the rule. If it has none, or a step is refused, it begins again for whatever is still lost. |
 
 If a table that passes the rule is from before a join, tell it the cell's size again.
 
-With those saves, any number of machines may restart at once, and no part is lost. A controller may save its changes less often, but then each of its restarts may cost you its table. It may also have sent updates that it no longer knows of, which the rule can't see while they're on their way. So **if a controller starts with no table, or one that may not be its latest,** it first makes sure that no backup can still receive what it sent, as by having its old connections closed. It also has any recovery abandoned that counts it as a survivor. If it can't make sure, its table is lost, and it only takes one from a recovery that began after it started.
+With those saves, any number of machines may restart at once, and no part is lost. A backup that's saved any less often is lost when its machine restarts, since recovery might give you a lost table's older contents from it.
+
+A controller may save its changes less often, but then each of its restarts may cost you its table. It may also have sent updates that it no longer knows of, which the rule can't see while they're on their way. So **if a controller starts with no table, or one that may not be its latest,** it first makes sure that no backup can still receive what it sent, as by having its old connections closed. It also has any recovery abandoned that counts it as a survivor. If it can't make sure, its table is lost, and it only takes one from a recovery that began after it started.
 
 ### If an outdated table is used
 If a table goes back and makes the very same changes again, they're repeats, and it carries on. If it makes different ones:

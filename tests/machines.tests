@@ -22,6 +22,7 @@ data Machine {
   kept_by_backup: List<Update<Int, 3>> = [],
   keeps_acknowledged: Bool = false,
   saved: Saved?,
+  saved_by_backup: List<Update<Int, 3>> = [],
   saves_each_change: Bool = false,
 }
 
@@ -126,6 +127,7 @@ fn Running.receive(edit self, message: Message) -> Bool {
       edit machine = @machines[update.controller]
       if message.to == first {
         machine.kept_by_backup.push_unique(update)
+        @save_first_backup()
       } else {
         machine.acknowledge(update.number)
       }
@@ -164,6 +166,7 @@ pub fn Running.lose(edit self, part: Int) {
   if part - controllers == first {
     // The other backup is now the first, and we wait until no notice can still arrive.
     for edit machine in @machines { machine.kept_by_backup.clear() }
+    @save_first_backup()
     for edit message in @sent { message.to = first }
     @sent.retain(message => message.content is not :notice(_, _))
   }
@@ -207,10 +210,15 @@ fn Running.close_connections(edit self, controller: Int) {
   )
 }
 
-// A backup is saved before each answer, so it comes back as it was.
+// A backup is saved before each answer, so only the updates that go with it need a second copy
+// here.
+fn Running.save_first_backup(edit self) {
+  for edit machine in @machines { machine.saved_by_backup = machine.kept_by_backup }
+}
+
 pub fn Running.restart_backup(edit self, place: Int) {
   if place == first {
-    for edit machine in @machines { machine.kept_by_backup.clear() }
+    for edit machine in @machines { machine.kept_by_backup = machine.saved_by_backup }
   }
 }
 
@@ -435,6 +443,7 @@ fn Running.use_backup(edit self, take offered: Backup<Int, 3>) -> Bool {
     @chain[at] = offered
   } else {
     @chain.push(offered)
+    if is_alone { @save_first_backup() }
   }
 
   true
