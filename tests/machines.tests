@@ -217,6 +217,7 @@ fn Running.save_first_backup(edit self) {
 }
 
 pub fn Running.restart_backup(edit self, place: Int) {
+  @is_paused = false
   if place == first {
     for edit machine in @machines { machine.kept_by_backup = machine.saved_by_backup }
   }
@@ -231,7 +232,7 @@ pub fn Running.restart_recovery(edit self) {
 }
 
 // A join is finished on the survivors before any recovery begins.
-fn Running.take_step(edit self, edit rng: random.Rng) {
+pub fn Running.take_step(edit self, edit rng: random.Rng) {
   match @join {
     :admitting(to) => @join = @admit(to, edit rng)
     :telling => @join = @tell_a_table(edit rng)
@@ -462,6 +463,13 @@ pub fn Running.deliver_kept(edit self) {
 pub fn Running.deliver_kept_to(edit self, to: Int) {
   kept = @machines.flat_map(each => if to == first { each.kept } else { each.kept_by_backup })
   for update in kept { _ = @receive(Message { to, content: :update(update) }) }
+}
+
+// Every message that was ever sent arrives, and so does whatever that makes a backup pass on.
+pub fn Running.deliver_all(edit self) {
+  for to in [first, second] {
+    for message in @sent.filter(each => each.to == to) { _ = @receive(message) }
+  }
 }
 
 // Once the network behaves, any join or recovery ends, and every update is acknowledged.

@@ -1,6 +1,6 @@
 // Machines restart with only what README.md tells them to save, and follow its steps.
 import random
-import ./machines { Running, first }
+import ./machines { Running, first, second }
 
 // Controllers 0 and 1 have each had one put acknowledged.
 fn four_controllers() -> Running {
@@ -68,6 +68,37 @@ test "two tables come back although the first backup restarted before passing an
   cell.deliver_kept_to(first)
   cell.restart_backup(first)
   expect after_losing(cell, [0, 1], edit rng) == ["a=01 e=09", "b=02"]
+}
+
+// Tables 0 and 1 are lost with a=09 on its way. `recover` has run, and nothing is installed yet.
+fn recovered_before_an_update(edit rng: random.Rng) -> Running {
+  var cell = four_controllers()
+  cell.change(0, 'a', [9; 3])
+  for controller in [0, 1] { cell.lose(controller) }
+  cell.recovers_at_once = true
+  cell.take_step(edit rng)
+  cell
+}
+
+test "two tables come back after half an install, restarts and a late update" (seed: u32) {
+  var rng = random.new(seed), cell = recovered_before_an_update(edit rng)
+  cell.take_step(edit rng)
+  cell.restart_recovery()
+  for place in [first, second] { cell.restart_backup(place) }
+  cell.deliver_all()
+
+  cell.recovers_at_once = each(true, false)
+  expect after_losing(cell, [0, 1], edit rng) == ["a=01", "b=02"]
+}
+
+test "an install doesn't undo an update that the backups applied after they restarted" {
+  var rng = random.new(1), cell = recovered_before_an_update(edit rng)
+  for place in [first, second] { cell.restart_backup(place) }
+  cell.deliver_all()
+  cell.end_recovery(edit rng)
+
+  cell.recovers_at_once = each(true, false)
+  expect after_losing(cell, [0, 1], edit rng) == ["a=09", "b=02"]
 }
 
 test "no acknowledged update is lost, whichever machines restart at any step" (seed: u32) {
