@@ -9,7 +9,12 @@ pub const first = 0
 pub const second = 1
 
 // A notice comes with the size that the cell had then.
-type Content = update(Update<Int, 3>) | notice(Notice, Int) | admission(Table<Int, 3>)
+type Content =
+  | update(Update<Int, 3>)
+  | notice(Notice, Int)
+  | admission(Table<Int, 3>)
+  | install(Backup<Int, 3>)
+
 data Message { to: Int, content: Content }
 
 data Machine {
@@ -111,6 +116,10 @@ pub fn Running.change(edit self, controller: Int, key: Int, value: Value?) {
 fn Running.receive(edit self, message: Message) -> Bool {
   edit backup = @chain.get(message.to) else return false
   match message.content {
+    :install(newer) => {
+      backup = newer
+      return true
+    }
     :admission(empty) => _ = backup.admit(empty)
     :notice(notice, size) => _ = backup.accept(notice) catch refusal {
       has_grown = backup.history(size) is not none
@@ -388,10 +397,10 @@ fn Running.replace_a_backup(
 ) -> Stage {
   rng.shuffle(edit backups)
   newer = backups.pop() else return :installing(rebuilt)
-  for edit backup in @chain {
-    if backup.parity == newer.parity { backup = newer }
-  }
-
+  to = if newer.parity == @chain[first].parity { first } else { second }
+  message = Message { to, content: :install(newer) }
+  @sent.push_unique(message)
+  _ = @receive(message)
   :replacing(backups, rebuilt)
 }
 

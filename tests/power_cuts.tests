@@ -103,10 +103,12 @@ test "an install doesn't undo an update that the backups applied after they rest
 
 test "no acknowledged update is lost, whichever machines restart at any step" (seed: u32) {
   var cell = Running.new(), rng = random.new(seed)
+  share_at_once = each(0.0, 0.5, 1.0)
   for _ in 0..400 {
-    cell.recovers_at_once = rng.chance(0.5)
+    cell.recovers_at_once = rng.chance(share_at_once)
     if rng.chance(0.02) { cell.begin_join(nonce: rng.next()) }
     while rng.chance(0.15) { cell.restart_at_random(edit rng) }
+    if rng.chance(0.05) { cell.deliver_all() }
     cell.take_random_turn(edit rng)
   }
 
