@@ -23,6 +23,7 @@
 17. After both steps of a join, every table and backup has the same bytes as if the newcomer had been there from the start.
 18. Joining changes no older table's keys, values or history, and no backup's slots. The older controllers keep changing their tables throughout.
 19. If I follow README.md's steps, no outdated table or backup goes into use, whether it comes from a save, a join or a recovery that's finished again.
+20. README.md's steps are safe wherever they're cut short, and whichever machines restart. Neither costs me a backup that's saved as they say.
 
 Rules 4, 8 and 9 rest on a hash, and README.md says how rarely it misses. Rule 1 rests on README.md's steps for recovering across machines, for a loss during a join, and for saving and restarting. It then holds wherever a machine restarts from what it was told to save.
 

@@ -39,10 +39,13 @@ demo/main.stet is a longer example. A key is any type that a Map accepts and `by
 | `recover(edit tables, edit backups)` | Takes the survivors and adds what's missing, or fails with `RecoveryRefused`. A lost backup counts as one of the two losses. |
 
 ### Across machines
+Have each machine save and start as [Saving and restarting](#saving-and-restarting) says. Run one recovery at a time, of either kind, and don't begin another while a part that the last one rebuilt can still arrive. Once you've called a part lost, keep it out of use, even if its machine starts again.
+
 1. **Send each update along a chain:** from its controller to one backup, and from there to the other, which acknowledges it. The first passes on just what it applies or calls a repeat. Both senders keep the update until it's acknowledged, [even through a restart](#saving-and-restarting), and send it again as needed. That way, if controllers are lost, the second backup can always catch up with the first.
-2. **Before `recover`,** finish any join that has begun, pause changes, and deliver what the surviving controllers and the first backup's machine have kept. Then give the backups no more updates until the new ones are installed. A late one from a lost table would be acknowledged, and then overwritten. `:disagreement` names a controller whose updates haven't all arrived or differ among the survivors, or whose table has already been replaced. If only one table is lost, you can instead leave out a backup that lags, and it's rebuilt too.
-3. **After `recover`,** install the rebuilt tables and *both* backups, since those now refuse late updates from the lost tables. A machine that saves its part has to save the new one at once. Install the backups before a rebuilt table makes a change. If you recovered again from the old backups, they couldn't tell the two rebuilt tables apart, and the second would be outdated.
-4. **If installing is cut short,** recover again from what the machines now have. A backup that wasn't reached is still good, as long as no rebuilt table has made a change.
+2. **Before `recover`,** finish any join that has begun, pause changes, and deliver what the surviving controllers and the first backup's machine have kept. Then give the backups no more updates until the new ones are installed. `:disagreement` names a controller whose updates haven't all arrived or differ among the survivors, or whose table has already been replaced. If only one table is lost, you can instead call a backup that lags lost, and it's rebuilt too.
+3. **After `recover`, install the first backup, and the second only once the first is saved.** The new ones refuse late updates from the lost tables. In the other order, the first could apply one that the second has shut out, and they'd never agree again. Each has to pass [the rule](#putting-a-table-or-a-backup-into-use) as it replaces the old one, in case an update got through.
+4. **Then put the rebuilt parts into use,** also by the rule. A rebuilt backup joins the *end* of the chain, so if just one backup survived, that one is the first.
+5. **If installing is cut short, or the rule keeps a part out,** drop what's left to install, and go back to step 2 with what the machines now have. A backup that wasn't reached is still good. So the pause needn't outlast a restart. If the first backup has been lost since, make sure that nothing you dropped can still arrive.
 
 ### Recovering while the cell runs
 `recover` needs the whole cell stopped, and on one machine. A `Recovery` instead visits one controller at a time, and is about as large as the two backups. It replaces nothing that survived.
@@ -92,7 +95,7 @@ fn main() {
 
 A call that's refused changes nothing, so you can try again.
 
-Across machines, send updates along the chain as above, finish any join that has begun, and run one recovery at a time. Once you've called a part lost, keep it out of use, even if its machine starts again. If a backup is lost, the other is *the first backup* from then on, and goes on applying updates. Nothing is acknowledged until there are two again, so the senders keep every update for the new one.
+Across machines, send updates along the chain as above, and finish any join that has begun. If a backup is lost, the other is *the first backup* from then on, and goes on applying updates. Nothing is acknowledged until there are two again, so the senders keep every update for the new one.
 
 1. **Start keeping updates,** even once they're acknowledged, before you copy either backup. That includes those that are unacknowledged now. Each surviving controller keeps its own until its table is in. The first backup's machine keeps the lost tables' until step 6.
 2. **Begin with new copies** of the surviving backups, made at any moments after that. Then `apply` the lost tables' updates that the first backup has kept, in order.
@@ -151,10 +154,11 @@ If something goes wrong:
 - **A join overtakes a stepwise recovery.** Abandon the recovery, finish the join, and begin again at the new size.
 
 ### Putting a table or a backup into use
-**The rule: a part goes into use only if its history equals that of each backup that's in use, and of any part that it would replace.** That goes for a table that's read from a save or has just been admitted, and for every table and backup that a recovery rebuilds. A backup's answer to a notice or an admission is no substitute, since those are repeats however old the part is.
+**The rule: a part goes into use only if its history equals that of each backup that's in use, and of any part that it would replace.** That goes for a table that's read from a save or has just been admitted, and for every table and backup that either kind of recovery hands you. A backup's answer to a notice or an admission is no substitute, since those are repeats however old the part is.
 
 - **For a table,** wait until the backups have any updates that were saved with it, or one is refused for good. Then compare its `history` with each backup's `history(controller)`. With both backups lost, you can only trust a table that was saved at each change.
 - **For a backup,** compare `history(controller)` for every controller, once it has applied the updates that the first backup's machine has kept. That machine sends those together with its histories, so the cell can keep running. If no backup is in use, each controller sends its own instead, and the new backup's machine keeps the updates.
+- **A backup that replaces another** may have more entries at the end of a `rebuilt_at`, since that's what it's installed for. Let no update in between comparing the two and replacing the old one.
 
 Save a part that passes before you use it. One that differs is *outdated*. Drop it, along with any updates that were saved with it. If that leaves its place empty, it counts as one of the two losses, and you begin a new recovery. If the backups have different updates from an outdated table, and neither can catch up, leave out one of them too.
 
@@ -248,7 +252,7 @@ sums.stet says what it means to be *a backup of* some tables: it has each table'
 - **That the steps for recovering while the cell runs lose no acknowledged update.** tests/running.tests follows them on such a network, while parts are lost and recoveries are abandoned at any point.
 - **That both kinds of recovery give the same bytes** if nothing changes meanwhile, and refuse the same disagreements. tests/recovery.tests and tests/logged.tests run both.
 - **That the steps for adding a controller lose no acknowledged update,** on the same network, with parts lost at any step. That's in tests/running.tests too.
-- **That no acknowledged update is lost when machines restart** from what they were told to save. tests/power_cuts.tests restarts them at any step of a recovery or a join, on the same network.
+- **That no acknowledged update is lost when machines restart** from what they were told to save. tests/power_cuts.tests restarts them at any step of a join, either kind of recovery or an install, on the same network. It checks that no outdated part goes into use, and that a part that's saved at each change is never lost.
 - **That a cell that grew has the same bytes as one that was always as large,** even with recoveries between its joins. tests/growing.tests runs the two side by side.
 - That a stepwise recovery's bytes are at most a tenth more than the two backups' in a large cell. test/stepwise.stet checks that at each step, with 255 controllers.
 - **The bytes of updates, tables, backups, recoveries and notices.** tests/formats.tests pins them and the hash's value, so that builds keep agreeing with each other and with what's been saved.

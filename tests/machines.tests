@@ -70,7 +70,7 @@ type Join =
 
 pub type Running {
   machines: List<Machine>,
-  chain: List<Backup<Int, 3>>,
+  pub readonly chain: List<Backup<Int, 3>>,
   // Any message that was ever sent may arrive at any time, even after its sender is lost.
   sent: List<Message> = [],
   stage: Stage = :idle,
@@ -116,10 +116,7 @@ pub fn Running.change(edit self, controller: Int, key: Int, value: Value?) {
 fn Running.receive(edit self, message: Message) -> Bool {
   edit backup = @chain.get(message.to) else return false
   match message.content {
-    :install(newer) => {
-      backup = newer
-      return true
-    }
+    :install(newer) => return @use_backup(newer)
     :admission(empty) => _ = backup.admit(empty)
     :notice(notice, size) => _ = backup.accept(notice) catch refusal {
       has_grown = backup.history(size) is not none
@@ -173,11 +170,11 @@ pub fn Running.lose(edit self, part: Int) {
 
   _ = @chain.remove(part - controllers)
   if part - controllers == first {
-    // The other backup is now the first, and we wait until no notice can still arrive.
+    // The other backup is now the first, and we wait until no notice or install can still arrive.
     for edit machine in @machines { machine.kept_by_backup.clear() }
     @save_first_backup()
     for edit message in @sent { message.to = first }
-    @sent.retain(message => message.content is not :notice(_, _))
+    @sent.retain(message => message.content is not :notice(_, _) | :install(_))
   }
 }
 
@@ -391,17 +388,15 @@ fn Running.recover_at_once(edit self) -> Stage {
 
 fn Running.replace_a_backup(
   edit self,
-  take backups: List<Backup<Int, 3>>,
+  backups: [Backup<Int, 3>],
   rebuilt: Cell,
   edit rng: random.Rng,
 ) -> Stage {
-  rng.shuffle(edit backups)
-  newer = backups.pop() else return :installing(rebuilt)
-  to = if newer.parity == @chain[first].parity { first } else { second }
-  message = Message { to, content: :install(newer) }
+  newer = backups.first() else return :installing(rebuilt)
+  message = Message { to: @chain.size - backups.size, content: :install(newer) }
   @sent.push_unique(message)
-  _ = @receive(message)
-  :replacing(backups, rebuilt)
+  if rng.chance(0.5) { return :replacing(backups, rebuilt) }  // It's still on its way.
+  if @receive(message) { :replacing(backups[1..], rebuilt) } else { :idle }
 }
 
 fn Running.install_a_part(edit self, take rebuilt: Cell, edit rng: random.Rng) -> Stage {
@@ -434,6 +429,7 @@ fn Running.use_table(edit self, take offered: Table<Int, 3>) -> Bool {
 
 fn Running.use_backup(edit self, take offered: Backup<Int, 3>) -> Bool {
   is_alone = @chain.is_empty()
+  replaced = @chain.find_where(backup => backup.parity == offered.parity)
   for controller, machine in @machines {
     for update in if is_alone { machine.kept } else { machine.kept_by_backup } {
       _ = offered.apply(update) catch _ { return false }
@@ -441,7 +437,11 @@ fn Running.use_backup(edit self, take offered: Backup<Int, 3>) -> Bool {
 
     history = offered.history(controller) else return false
     if is_alone and machine.live?.history != history { return false }
-    if @chain.any(backup => backup.history(controller) != history) { return false }
+    for backup in @chain {
+      var held = backup.history(controller) else return false
+      if replaced is not none { held.rebuilt_at.grow_to(history.rebuilt_at.size, held.count) }
+      if held != history { return false }
+    }
   }
 
   for controller, edit machine in @machines {
@@ -449,7 +449,7 @@ fn Running.use_backup(edit self, take offered: Backup<Int, 3>) -> Bool {
     if is_alone { machine.kept_by_backup = machine.kept }
   }
 
-  if @chain.find_where(backup => backup.parity == offered.parity) is some(at) {
+  if replaced is some(at) {
     @chain[at] = offered
   } else {
     @chain.push(offered)

@@ -82,7 +82,8 @@ fn recovered_before_an_update(edit rng: random.Rng) -> Running {
 
 test "two tables come back after half an install, restarts and a late update" (seed: u32) {
   var rng = random.new(seed), cell = recovered_before_an_update(edit rng)
-  cell.take_step(edit rng)
+  before = copy cell.chain
+  while cell.chain == before { cell.take_step(edit rng) }
   cell.restart_recovery()
   for place in [first, second] { cell.restart_backup(place) }
   cell.deliver_all()
