@@ -45,6 +45,36 @@ test "a saved recovery that's finished again doesn't bring its old table back" {
   expect after_losing(cell, [0, 1], edit rng) == ["a=06 z=09", "b=02"]
 }
 
+test "a table that's finished again isn't spoiled by what it sent the first time" {
+  var cell = four_controllers(), rng = random.new(1)
+  cell.lose(0)
+  cell.settle(edit rng)
+  for byte in [u8(5), 6] { cell.change(0, 'a', [byte; 3]) }
+
+  cell.lose(0)
+  cell.restart_recovery()
+  cell.end_recovery(edit rng)
+  cell.deliver_all()
+  put(edit cell, 0, 'z', 9)
+  expect after_losing(cell, [0, 1], edit rng) == ["a=01 z=09", "b=02"]
+}
+
+test "a saved recovery that's finished again doesn't bring its old backups back" {
+  var cell = four_controllers(), rng = random.new(1)
+  lost = [second, first].first_items(each(1, 2))
+  for place in lost { cell.lose(4 + place) }
+  cell.settle(edit rng)
+  put(edit cell, 0, 'a', 5)
+
+  for place in lost { cell.lose(4 + place) }
+  cell.restart_recovery()
+  cell.end_recovery(edit rng)
+  expect cell.parts_kept_out == lost.size
+
+  cell.settle(edit rng)
+  expect after_losing(cell, [0, 1], edit rng) == ["a=05", "b=02"]
+}
+
 test "a newcomer that's admitted again doesn't carry on with its empty table" {
   var cell = four_controllers(), rng = random.new(1)
   cell.begin_join(nonce: 104)
