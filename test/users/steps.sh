@@ -31,11 +31,17 @@ new_program() {
   cd "$1"
 }
 
-add_package() {
-  step stet add "$package" robots/fusion
-  grep -qx 'add: passed\.' "$log" || fail "adding the package didn't pass"
+reports_nothing_unproved() {
   if grep -qi 'not proved' "$log"; then fail "something was reported as not proved"; fi
 }
+
+add_from() {
+  step stet add "$1" "$2"
+  grep -qx 'add: passed\.' "$log" || fail "adding $2 didn't pass"
+  reports_nothing_unproved
+}
+
+add_package() { add_from "$package" robots/fusion; }
 
 prints() {
   step "$1"
@@ -52,4 +58,33 @@ releases_and_prints() {
   step stet accept
   step stet release
   prints out/main "$1"
+}
+
+# Makes a library with this name outside the project, which adds the package. Its code is read from
+# standard input.
+new_library() {
+  cd "$scratch"
+  cat > code
+  step stet new "$1" package empty
+  cd "$1"
+  add_package
+  cp ../code "$1.stet"
+  step stet accept "$1.stet"
+}
+
+# Releases the library that we're in for each of these languages.
+releases_for() {
+  for language in "$@"; do
+    step stet release --lib "$language" "$(basename "$PWD").stet" -o "dist/$language"
+    reports_nothing_unproved
+  done
+}
+
+# A new program adds the library with this name, and prints what one of its functions gives.
+program_gets() {
+  new_program "uses_$1"
+  add_from "../$1" "robots/$1"
+  printf 'import robots/%s\n\nfn main() { Console.print("{%s.%s()}") }\n' "$1" "$1" "$2" > src/main.stet
+  builds_and_prints "$3"
+  releases_and_prints "$3"
 }
