@@ -28,3 +28,14 @@ new_program every_key
 cp "$package/test/users/every_key.stet.txt" src/main.stet
 add_package
 releases_and_prints recovered
+
+every_call_as_library > "$scratch/every_call.txt"
+new_library every_call "$scratch/every_call.txt"
+for language in python rust go js wasm; do
+  releases_for $language
+  reports_nothing_unproved
+done
+
+new_library careful "$package/test/users/careful.stet.txt"
+releases_for c
+program_gets careful puts_delivered 1

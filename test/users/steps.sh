@@ -60,25 +60,19 @@ releases_and_prints() {
   prints out/main "$1"
 }
 
-# Makes a library with this name outside the project, which adds the package. Its code is read from
-# standard input.
+# Makes a library with this name outside the project, which adds the package. Its code is in the
+# file that's named next.
 new_library() {
   cd "$scratch"
-  cat > code
   step stet new "$1" package empty
   cd "$1"
   add_package
-  cp ../code "$1.stet"
+  cp "$2" "$1.stet"
   step stet accept "$1.stet"
 }
 
-# Releases the library that we're in for each of these languages.
-releases_for() {
-  for language in "$@"; do
-    step stet release --lib "$language" "$(basename "$PWD").stet" -o "dist/$language"
-    reports_nothing_unproved
-  done
-}
+# Releases the library that we're in for this language.
+releases_for() { step stet release --lib "$1" "$(basename "$PWD").stet" -o "dist/$1"; }
 
 # A new program adds the library with this name, and prints what one of its functions gives.
 program_gets() {
@@ -87,4 +81,17 @@ program_gets() {
   printf 'import robots/%s\n\nfn main() { Console.print("{%s.%s()}") }\n' "$1" "$1" "$2" > src/main.stet
   builds_and_prints "$3"
   releases_and_prints "$3"
+}
+
+# Prints the program that makes every call with every kind of key, turned into a library.
+every_call_as_library() {
+  echo 'pub module'
+  sed -e 's/^fn main()/fn try_every_key()/' -e '/Console.print/d' "$package/test/users/every_key.stet.txt"
+  cat << 'END'
+
+export fn outcome() -> Text {
+  try_every_key() catch _ { return "refused" }
+  "recovered"
+}
+END
 }
