@@ -15,7 +15,7 @@
 9. A backup never applies an update that follows changes other than the ones it has.
 10. Updates, tables, backups, stepwise recoveries and notices that one build saved or sent mean the same to the next, and the same changes get the same hash.
 11. My keys have to be ones that `bytes` can write, even in a cell that never saves or sends anything.
-12. I can add the package as README.md says, and build and release my program, with no step failing. Adding it reports nothing as not proved, whether or not my program imports it yet, and whatever my keys are.
+12. I can add the package as README.md says, and build and release my program or library, with no step failing. My library can be released for other languages, and added to a program. Adding either reports nothing as not proved, whether or not my program imports it yet, and whatever my keys are.
 13. Until it finishes, a stepwise recovery holds at most twice as many value slots as the largest table it has known of, however many controllers or updates there are.
 14. If I follow README.md's steps for a stepwise recovery, no acknowledged update is lost, however changes and deliveries fall between them, even if I abandon it and begin again.
 15. If nothing changes meanwhile, a stepwise recovery leaves me exactly the tables and backups that `recover` gives.

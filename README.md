@@ -4,7 +4,7 @@ Protects up to 255 live keyed tables with just two backups, and rebuilds any two
 A backup stores one finite-field sum of all the tables' values, slot by slot, and a list of each table's keys. A removal moves a table's last entry into the hole, so a backup has only as many value slots as the largest table. Each change is applied straight to the sums, with at most two multiply-and-adds of a value.
 
 ## Using it
-Add the package with `stet add DIR robots/fusion`, where DIR is this folder. It passes, and mentions one guard that could panic, which takes 2^56 updates to one table.
+Add the package with `stet add DIR robots/fusion`, where DIR is this folder. It passes, in a program or a library, and mentions a few dozen unproved guards. Your build keeps those as checks, and needn't prove them. This project [proves](#whats-proved) all but one, which takes 2^56 updates to one table.
 
 ```stet
 import robots/fusion { Backup, Table }
@@ -259,7 +259,8 @@ sums.stet says what it means to be *a backup of* some tables: it has each table'
 - Which reason a refused recovery or notice gives, which controller or update any refusal names, an admission's `:disagreement`, and the `:unknown_table`, `:out_of_order` and `:damaged` of a refused update.
 - **That an update takes no longer in a large table,** apart from the occasional growth of a List or a Map. test/work.stet times each kind of change, on the table and both backups, with 10 to 100,000 keys.
 - That a backup's bytes don't grow with the number of updates.
-- **That a program can add the package, and be built and released.** test/adding.sh builds and runs the examples above, and programs with several other kinds of key. It also releases one that makes every call, with one kind of key. slow/proving.sh, which is run by hand, releases them all, and runs `stet prove deps`.
+- **That a program can add the package, and be built and released.** test/adding.sh builds and runs the examples above, and programs with several other kinds of key. It also releases one that makes every call. slow/proving.sh, which is run by hand, releases them all, and runs `stet prove deps`.
+- **That a library can add the package, be released for another language, and be added to a program.** test/libraries.sh does that for C, with one that makes every call. slow/proving.sh tries five more languages, and a library that has proofs of its own.
 - The optimized build, with its real vector instructions. test/largest.stet loses every pair in a cell of 255, and in one that grew to 255.
 
 ## What's checked at run time

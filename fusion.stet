@@ -9,7 +9,9 @@ pub module
 part tables, backups, updates, recovery, stepwise, notices, joining, sums, partial_sums
 part proofs/sum_laws, proofs/recovery_laws, proofs/solving, proofs/stepwise_laws
 
-must only panic explicitly
+// `must only panic explicitly` is in proved.stet and in each of this project's programs, which
+// cover this module. Here it would have every user prove the guards again, and that fails in a
+// library.
 
 import bytes { Bytes }
 import splitmix

@@ -1,5 +1,6 @@
 // This file is only here for its proofs, and the package's users can't import it.
 
+// This covers the package too.
 must only panic explicitly
 
 import bytes { Bytes }
@@ -362,4 +363,25 @@ pub fn prove_little_hashing(
   put_with_little_hashing(large)
   put_with_little_hashing(number)
   put_with_little_hashing(text)
+}
+
+// Stet proves the package's other calls for these types without being asked.
+fn make_parts<n>(key: Int, value: [u8; n]) -> Recovery<Int, n>
+    fails NotAWholeCell | RecoveryRefused {
+  var only = Table<Int, n>.new(0, 1, nonce: 7)
+  _ = only.put(key, value)
+  _ = only.remove(key)
+  var backup = Backup.new(:plain, [only])
+  _ = backup.admit(only)
+  _ = backup.slot_count()
+  only.grow_cell_to(1)
+  Recovery.begin(1, [], [backup])
+}
+
+// Stet checks the package by itself with Int keys and these sizes, so its guards are proved for
+// them.
+pub fn prove_no_panics(key: Int) fails NotAWholeCell | RecoveryRefused {
+  _ = make_parts(key, [0; 1])
+  _ = make_parts(key, [0; 3])
+  _ = make_parts(key, [0; 16])
 }

@@ -170,9 +170,6 @@ fn sort_tables<K: Key + Copy + Owned, n>(edit tables: [Table<K, n>]) {
 }
 
 // Adds the backups that are missing, and puts the plain one first.
-//
-// Here and in `take_out`, what's known of the sums is a claim's condition. As a `proved require`,
-// it stops a user's release from proving the package's guards, which test/adding.sh would show.
 fn complete_backups<K: Key + Copy + Owned, n>(
   edit backups: List<Backup<K, n>>,
   tables: [Table<K, n>],

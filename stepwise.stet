@@ -272,8 +272,6 @@ pub fn Recovery.hand_in(edit self, survivor: Table<K, n>) fails RecoveryRefused 
 // already, that takes them out.
 fn Backup.fold_in(edit self, source: Table<K, n>) {
   proved require source.controller < @indexes.size
-
-  // As a `proved require`, this would stop a user's release, as `complete_backups` explains.
   require @indexes[source.controller].keys.size <= source.entries.size
   claim @has_folded_in(old self, source)
 

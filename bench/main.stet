@@ -1,4 +1,7 @@
 // Times updates and recovery for several shapes of cell, and checks what's recovered.
+
+must only panic explicitly
+
 import fusion { Backup, ControllerCount, Table, Update }
 import random
 
@@ -6,6 +9,8 @@ const changes = 4_000_000
 
 // A third of the changes are removals, so a table holds about two thirds of the keys.
 fn measure<n>(controllers: ControllerCount, keys: Int) {
+  require controllers >= 2 and 1 <= keys <= 1 << 32
+
   var tables = List.filled_by(controllers, at => Table<u32, n>.new(at, controllers, nonce: 1))
   var plain = Backup.new(:plain, tables), weighted = Backup.new(:weighted, tables)
   var rng = random.new(1), value = [u8(0); n], updates = 0
@@ -21,7 +26,7 @@ fn measure<n>(controllers: ControllerCount, keys: Int) {
     updates += 1
   }
 
-  update_ns = (Clock.monotonic() - start).micros() * 1000 / updates
+  update_ns = (Clock.monotonic() - start).float_seconds() * 1e9 / F64(updates)
   slots = plain.slot_count()
 
   var survivors = copy tables[..controllers - 2]
@@ -34,7 +39,7 @@ fn measure<n>(controllers: ControllerCount, keys: Int) {
   }
 
   Console.print(
-    "{controllers} tables, {slots} slots of {n} bytes: {update_ns} ns an update, {recovery} to recover two"
+    "{controllers} tables, {slots} slots of {n} bytes: {update_ns.to_fixed(0)} ns an update, {recovery} to recover two"
   )
 }
 

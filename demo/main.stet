@@ -1,4 +1,7 @@
 // A robot cell with three controllers, which loses two of them and gets their tables back.
+
+must only panic explicitly
+
 import bytes
 import fusion { Backup, Table, Update }
 
@@ -19,7 +22,8 @@ fn print_tables(title: Str, tables: [Positions]) {
   Console.print(title)
   for each in tables {
     entries = each.entries.map((key, value) => "{key}={value.load_le32(0)}")
-    Console.print("  {names[each.controller]}: {entries.join(" ")}")
+    name = names.get(each.controller) else panic("each controller has a name")
+    Console.print("  {name}: {entries.join(" ")}")
   }
 }
 

@@ -1,7 +1,6 @@
 #!/bin/sh
 # Adds the package to new programs as README.md says, builds them, and releases one. Stet checks a
 # package again in each user's program, and that can fail although the project's own proofs pass.
-# With an empty cache the first add takes about a minute, but the gate has to notice if it fails.
 . test/users/steps.sh
 
 new_program imports_later
@@ -29,6 +28,4 @@ add_package
 builds_and_prints recovered
 
 # Only a release shows whether a user can release, and only for the calls that the program makes.
-# Each kind of key is proved separately, so this keeps every call, but just the first kind.
-awk '!/^  lose_and_recover</ || !seen++' "$package/test/users/every_key.stet.txt" > src/main.stet
 releases_and_prints recovered

@@ -1,10 +1,15 @@
 // Runs the optimized package, with its real vector instructions, at sizes too slow for a test.
+
+must only panic explicitly
+
 import fusion { Backup, ControllerCount, Table, max_controllers }
 import random
 
 data Cell<n> { tables: List<Table<u32, n>>, backups: List<Backup<u32, n>> }
 
 fn busy_cell<n>(controllers: ControllerCount, keys: Int, changes: Int) -> Cell<n> {
+  require 1 <= keys <= 1 << 32
+
   var tables = List.filled_by(controllers, at => Table<u32, n>.new(at, controllers, nonce: 1))
   var backups: List<Backup<u32, n>> = [Backup.new(:plain, tables), Backup.new(:weighted, tables)]
   var rng = random.new(1), value = [u8(0); n]
@@ -48,14 +53,16 @@ fn lose_every_pair<n>(cell: Cell<n>) {
       for part in [second, first] {
         if part < size {
           _ = left.tables.remove(part)
-        } else {
+        } else if part - size < left.backups.size {
           _ = left.backups.remove(part - size)
+        } else {
+          panic("a cell has two backups")
         }
       }
 
       fusion.recover(edit left.tables, edit left.backups)
       for at, each in cell.tables {
-        if left.tables[at].entries != each.entries {
+        if left.tables.get(at)?.entries != each.entries {
           panic("wrong after losing {first} and {second}")
         }
       }

@@ -1,11 +1,16 @@
 // Runs a stepwise recovery in the optimized build, at sizes too slow for a test, and checks that it
 // stays as small as the two backups.
+
+must only panic explicitly
+
 import bytes
 import fusion { Backup, Controller, ControllerCount, Recovery, Table, max_controllers }
 import random
 
 // Loses the first table, and either the last one or the weighted backup.
 fn recover_in_steps<n>(controllers: ControllerCount, keys: Int, loses_backup: Bool) {
+  require 1 <= keys <= 1 << 32
+
   var tables = List.filled_by(controllers, at => Table<u32, n>.new(at, controllers, nonce: 1))
   var rng = random.new(1), value = [u8(0); n]
   for edit each in tables {

@@ -1,6 +1,9 @@
 // Checks that an update takes no longer in a large table than in a small one, in the table or in a
 // backup. Work that grew with a table would take thousands of times as long at the largest size, so
 // the limit can leave plenty of room for a noisy machine.
+
+must only panic explicitly
+
 import bytes { Bytes }
 import fusion { Backup, Table }
 
@@ -9,12 +12,14 @@ const most_slowdown = 10
 data Cell<K: Key + Copy + Owned, n> { tables: List<Table<K, n>>, backups: List<Backup<K, n>> }
 
 fn Cell.put<K: Bytes<bytes.Anywhere> + Key + Copy + Owned, n>(edit self, controller: Int, key: K) {
-  update = @tables[controller].put(key, [7; n])
+  edit chosen = @tables.get(controller) else panic("it's in the cell")
+  update = chosen.put(key, [7; n])
   for edit backup in @backups { _ = backup.apply(update) }
 }
 
 fn Cell.remove(edit self, controller: Int, key: K) {
-  update = @tables[controller].remove(key) else panic("the key was put")
+  edit chosen = @tables.get(controller) else panic("it's in the cell")
+  update = chosen.remove(key) else panic("the key was put")
   for edit backup in @backups { _ = backup.apply(update) }
 }
 
@@ -24,6 +29,8 @@ fn best_time<K: Bytes<bytes.Anywhere> + Key + Copy + Owned, n>(
   edit cell: Cell<K, n>,
   keys: [K],
 ) -> Duration {
+  require keys.size > 0
+
   var best = forever
   for _ in 0..30 {
     start = Clock.monotonic()

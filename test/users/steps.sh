@@ -53,7 +53,6 @@ builds_and_prints() {
   prints tmp/main "$1"
 }
 
-# Unlike a build, a release proves the package's guards again, for the program's own types.
 releases_and_prints() {
   step stet accept
   step stet release
