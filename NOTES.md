@@ -1,14 +1,11 @@
 # Notes
 
-## Open questions
-- **Is it all right that a join has to be finished on the survivors before I can recover?** Half-joined parts have the very bytes of parts from cells of different sizes, which recovery refuses as `:not_one_cell`, and a cell that nobody joins keeps its answers. The survivors can always finish the join, even without the newcomer, and README.md says how.
-
 ## What must always hold
 1. Whichever two tables I lose, I get back exactly their acknowledged keys and values. An update is acknowledged once both backups have applied it, and I keep it until then. A backup counts as one of the two losses, but not just because an earlier recovery wasn't installed on it.
 2. A backup never holds more value slots than the largest table.
 3. Delivering an update, a notice or an admission again changes nothing, and it's called a repeat however late it comes, even if the cell has grown since.
 4. Recovery refuses survivors that haven't seen the same updates, even with equal counts and no backup to spare, and doesn't hand me a wrong table.
-5. An update, a recovery, a step of one, a notice or an admission that's refused changes nothing.
+5. An update, a recovery, a step of one, a notice, an admission or a correction of a size that's refused changes nothing.
 6. An update costs a backup the same parity work, and its table the same hashing, however large the tables are. A backup doesn't grow with the number of updates.
 7. Once a recovery's backups are installed, or the surviving ones have accepted its notice, a late update from a table that I've lost can't spoil the one that took its place. I see to that before a rebuilt table makes a change.
 8. Restarting from a saved table never makes recovery hand me contents that the table never had.
@@ -24,6 +21,7 @@
 18. Joining changes no older table's keys, values or history, and no backup's slots. The older controllers keep changing their tables throughout.
 19. If I follow README.md's steps, no outdated table or backup goes into use, whether it comes from a save, a join or a recovery that's finished again.
 20. README.md's steps are safe wherever they're cut short, and whichever machines restart. Neither costs me a backup that's saved as they say.
+21. Correcting a table's size makes no update, and changes no keys, values or history. The table then has the same bytes as if it had always had that size.
 
 Rules 4, 8 and 9 rest on a hash, and README.md says how rarely it misses. Rule 1 rests on README.md's steps for recovering across machines, for a loss during a join, and for saving and restarting. It then holds wherever a machine restarts from what it was told to save.
 
@@ -45,3 +43,4 @@ Rules 4, 8 and 9 rest on a hash, and README.md says how rarely it misses. Rule 1
 - A notice whose rebuilds a backup has at the same counts, but after different changes, is refused only until the rebuilt table's next update. After that it's called a repeat, since backups keep no log.
 - Once a backup has admitted a newcomer, a notice from before the join is a repeat if it has nothing to teach, and is otherwise refused as `:not_one_cell`.
 - A backup doesn't know which controllers joined later. So admitting the empty table of one that was there from the start is a repeat too, if that table is the last of its own cell.
+- A correction can make a table's size larger as well as smaller.
