@@ -34,7 +34,7 @@ demo/main.stet is a longer example. A key is any type that a Map accepts and `by
 | `entries` | A table's contents, as a read-only Map. |
 | `Backup.new(parity, tables)` | Makes the `:plain` or the `:weighted` backup of all the tables, which needn't be empty. |
 | `apply(update)` | Returns `:applied` or `:repeated`, or fails with `UpdateRefused`, as it does if an earlier update is missing (`:out_of_order`) or the table has made other changes than the backup has (`:diverged`). |
-| `slot_count()`, `history(controller)` | Say how large a backup is, and which of a controller's updates it has. |
+| `slot_count()`, `controller_count()`, `history(controller)` | Say how large a backup is, how large its cell is, and which of a controller's updates it has. |
 | `shrink_to_fit()` | Frees the spare room that a backup keeps for growth. |
 | `recover(edit tables, edit backups)` | Takes the survivors and adds what's missing, or fails with `RecoveryRefused`. A lost backup counts as one of the two losses. |
 
@@ -228,7 +228,7 @@ sums.stet says what it means to be *a backup of* some tables: it has each table'
 **Joining**
 - A backup admits a table, calls it a repeat or refuses it as `:not_one_cell` just when `admit`'s description above says. A repeat or a refusal changes nothing. Once admitted, a table is a repeat whatever updates, notices and admissions follow.
 - Admitting changes none of a backup's slots, and nothing that it has of the older tables. Telling a table the size changes none of its keys, values or history, and never makes its cell smaller.
-- A backup of a cell admits the next newcomer, and is then a backup of the larger cell.
+- A backup of a cell gives that cell's size. It admits the next newcomer, and is then a backup of the larger cell.
 - A table is the same whether it's told the size before a change or after it, and two cells with the same tables have the same backups. So after both steps, a cell is as if the newcomer had been there for all of its changes.
 
 **Work**

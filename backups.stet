@@ -108,6 +108,17 @@ pub fn Backup.slot_count(self) -> Size {
   @slots.size
 }
 
+// The cell's size, counting each newcomer that this backup has admitted.
+pub fn Backup.controller_count(self) -> ControllerCount {
+  claim every controller: Controller { (controller < result) == (@history(controller) is not none) }
+
+  claim every tables: List<Table<K, n>> {
+    if @protects(tables) { result == tables.size }
+  }
+
+  @indexes.size
+}
+
 // Says which of a controller's updates this backup has, or none if there's no such controller.
 pub fn Backup.history(self, controller: Controller) -> History? {
   claim result == if controller < @indexes.size { some(@indexes[controller].history) } else { none }

@@ -98,6 +98,12 @@ test "a table that isn't of one cell is refused before its number is looked up" 
   }
 }
 
+test "a backup gives its cell's size, counting a newcomer once it has admitted it" {
+  var cell = Cell.new()
+  _ = cell.backups[plain].admit(newcomer(4))
+  expect cell.backups.map(backup => backup.controller_count()) == [5, 4]
+}
+
 test "a table's cell only grows, and that makes no update" {
   before = Cell.new().tables[0]
   var told = copy before
@@ -119,7 +125,7 @@ test "a cell grows from one controller to 255" {
     _ = cell.put(controller, "k", u8(controller))
   }
 
-  expect slot_counts(cell) == [1, 1]
+  expect slot_counts(cell) == [1, 1] and cell.backups[plain].controller_count() == 255
   expect cell.after_losing([0, 254]) == ["k=ff", "k=fe"]
 }
 

@@ -50,7 +50,7 @@ fn lose_and_recover<K: Bytes<bytes.Anywhere> + Key + Copy + Owned, n>(kept: K, r
   if rebuilt.tables[0].entries != tables[0].entries { panic("wrong table, stepwise") }
 
   _ = backups[0].admit(Table<K, n>.new(1, 2, nonce: 8))
-  tables[0].grow_cell_to(2)
+  tables[0].grow_cell_to(backups[0].controller_count())
   if backups[0].history(1) is none or tables[0].controller_count != 2 { panic("nobody joined") }
 }
 
