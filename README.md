@@ -145,13 +145,25 @@ Across machines, run one join at a time, and don't start one during a recovery.
 
 1. **Start the newcomer's table,** for a cell that's one larger.
 2. **Have the first backup `admit` it, and then the second.** If an answer is lost, send it again. Once both have admitted it, and it has passed [the rule](#putting-a-table-or-a-backup-into-use), the newcomer may make changes.
-3. **Then tell each older table the new size.** Not sooner, since that can't be undone. If an answer is lost, tell it again.
+3. **Then tell each older table the new size.** Not sooner, since the join may yet be given up. If an answer is lost, tell it again.
 
 If something goes wrong:
 - **A part is lost during the join.** Finish steps 2 and 3 with the parts that survive, and then recover at the new size. Until then, both kinds of recovery refuse parts of different sizes as `:not_one_cell`.
 - **The newcomer is lost during step 2.** Make its empty table again, with the nonce from a backup's `history(controller)`, and finish the join with that. Then recover it as a lost table. If no surviving backup has admitted it, make sure that its admission can't still arrive, and carry on at the old size.
 - **A backup refuses with `:disagreement`.** An earlier newcomer has that number. Finish its join, as above, and then take the next. If the two backups have admitted different newcomers, count the second backup as lost.
 - **A join overtakes a stepwise recovery.** Abandon the recovery, finish the join, and begin again at the new size.
+
+### Correcting a table's size
+A table that's been told a wrong size works as usual, until a recovery refuses it as `:not_one_cell`. Telling it a smaller one changes nothing, so that a late message can't undo a join.
+
+| Call | What it does |
+|-|-|
+| A table's `correct_cell_size(controller_count)` | Gives it just that size, and makes no update. It fails with `CellTooSmall`, and changes nothing, if a cell of that size wouldn't have the table's own controller. |
+
+Check the sizes before a recovery, or as soon as you suspect one:
+1. **Finish any join that has begun,** and start no other until you're done. During one, the backups may give different sizes.
+2. **Ask either backup for its `controller_count()`.** That's the right size. If both are lost, no table may be, so count the tables.
+3. **Correct each table whose `controller_count` differs,** and save it. It can keep changing meanwhile. Then try any step that was refused again.
 
 ### Putting a table or a backup into use
 **The rule: a part goes into use only if its history equals that of each backup that's in use, and of any part that it would replace.** That goes for a table that's read from a save or has just been admitted, and for every table and backup that either kind of recovery hands you. A backup's answer to a notice or an admission is no substitute, since those are repeats however old the part is.
@@ -230,6 +242,10 @@ sums.stet says what it means to be *a backup of* some tables: it has each table'
 - Admitting changes none of a backup's slots, and nothing that it has of the older tables. Telling a table the size changes none of its keys, values or history, and never makes its cell smaller.
 - A backup of a cell gives that cell's size. It admits the next newcomer, and is then a backup of the larger cell.
 - A table is the same whether it's told the size before a change or after it, and two cells with the same tables have the same backups. So after both steps, a cell is as if the newcomer had been there for all of its changes.
+
+**Correcting a size**
+- A correction is refused just when it would leave the table outside its own cell, and then changes nothing. Otherwise the table has that size. Its keys, values and history never change.
+- A table that's told any size, makes a change and is corrected to the size that it had, is the same as one that was never told.
 
 **Work**
 - Applying an update takes at most two multiply-and-adds of a value.

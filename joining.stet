@@ -72,6 +72,30 @@ pub fn Table.grow_cell_to(edit self, controller_count: ControllerCount) {
   @controller_count = max(@controller_count, controller_count)
 }
 
+// A cell of this size wouldn't have the table's own controller.
+pub data CellTooSmall { controller: Controller, controller_count: ControllerCount }
+
+CellTooSmall is Shown {
+  fn text(self) -> Text {
+    "a cell of {@controller_count} has no controller {@controller}"
+  }
+}
+
+// Puts right a size that the table was wrongly given, which `grow_cell_to` can't lower. That makes
+// no update. README.md says when to take the size from a backup's `controller_count`.
+pub fn Table.correct_cell_size(edit self, controller_count: ControllerCount) fails CellTooSmall {
+  claim succeeds == (old @controller < controller_count)
+  claim if succeeds { @controller_count == controller_count } else { identical(self, old self) }
+  claim @controller == old @controller
+  claim identical(@entries, old @entries) and identical(@history, old @history)
+
+  if controller_count <= @controller {
+    fail CellTooSmall { controller: @controller, controller_count }
+  }
+
+  @controller_count = controller_count
+}
+
 // The claims on `admit` are written in these terms, which share no code with it.
 
 // The table is as `Table.new` made it, is the last of its own cell, and would skip no number.

@@ -6,8 +6,8 @@ must only panic explicitly
 import bytes { Bytes }
 import xxh
 import ./fusion {
-  Backup, Controller, ControllerCount, NotAWholeCell, Recovery, RecoveryRefused, Table,
-  TableAwaited, Update, UpdateRefused,
+  Backup, CellTooSmall, Controller, ControllerCount, NotAWholeCell, Recovery, RecoveryRefused,
+  Table, TableAwaited, Update, UpdateRefused,
 }
 
 type Value = [u8; 16]
@@ -116,6 +116,30 @@ pub fn told_before_and_after(
 
   late.grow_cell_to(size)
   (early, late)
+}
+
+// A table that's told any size, makes a change and is then corrected, is as if it had never been
+// told. No value means a removal.
+pub fn corrected_and_never_told(
+  start: Table<Text, 16>,
+  wrong_size: ControllerCount,
+  key: Text,
+  value: Value?,
+) -> (Table<Text, 16>, Table<Text, 16>) fails CellTooSmall {
+  claim succeeds and identical(result.0, result.1)
+
+  var told = copy start, untold = copy start
+  told.grow_cell_to(wrong_size)
+  if value is some(stored) {
+    _ = told.put(key, stored)
+    _ = untold.put(key, stored)
+  } else {
+    _ = told.remove(key)
+    _ = untold.remove(key)
+  }
+
+  told.correct_cell_size(start.controller_count)
+  (told, untold)
 }
 
 // Parts are numbered with the tables first, and then the backups. `second` counts those that are

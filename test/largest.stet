@@ -29,12 +29,14 @@ fn busy_cell<n>(controllers: ControllerCount, keys: Int, changes: Int) -> Cell<n
   Cell { tables, backups }
 }
 
-// Grows the cell to its limit. Each newcomer puts one value.
+// Grows the cell to its limit. Each newcomer has a wrong size corrected, and puts one value.
 fn grown<n>(take cell: Cell<n>) -> Cell<n> {
   for controller in cell.tables.size..max_controllers {
     var newcomer = Table<u32, n>.new(controller, controller + 1, nonce: 1)
     for edit backup in cell.backups { _ = backup.admit(newcomer) }
     for edit older in cell.tables { older.grow_cell_to(controller + 1) }
+    newcomer.grow_cell_to(max_controllers)
+    for backup in cell.backups { newcomer.correct_cell_size(backup.controller_count()) }
     update = newcomer.put(0, [u8(controller); n])
     for edit backup in cell.backups { _ = backup.apply(update) }
     cell.tables.push(newcomer)

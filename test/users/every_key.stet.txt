@@ -52,6 +52,10 @@ fn lose_and_recover<K: Bytes<bytes.Anywhere> + Key + Copy + Owned, n>(kept: K, r
   _ = backups[0].admit(Table<K, n>.new(1, 2, nonce: 8))
   tables[0].grow_cell_to(backups[0].controller_count())
   if backups[0].history(1) is none or tables[0].controller_count != 2 { panic("nobody joined") }
+
+  tables[0].grow_cell_to(50)
+  tables[0].correct_cell_size(2)
+  if tables[0].controller_count != 2 { panic("the size is still wrong") }
 }
 
 fn main() {
