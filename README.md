@@ -25,7 +25,7 @@ fn main() {
 }
 ```
 
-demo/main.stet is a longer example. A key is any type that a Map accepts and `bytes` can write, so a type of your own needs `is Bytes`. All of a cell's values have the same number of bytes. The package does no input or output. To send an `Update`, a `Table`, a `Backup`, a `Recovery` or a `Notice` to another machine, use `bytes.encode` and `bytes.try_decode`, over a link that has its own checksum. Saved bytes need one too, since damaged ones may still decode.
+demo/main.stet is a longer example. A key is any type that a Map accepts and `bytes` can write, so a type of your own needs `is Bytes`. A key's type can't contain itself, as a tree's does. All of a cell's values have the same number of bytes. The package does no input or output. To send an `Update`, a `Table`, a `Backup`, a `Recovery` or a `Notice` to another machine, use `bytes.encode` and `bytes.try_decode`, over a link that has its own checksum. Saved bytes need one too, since damaged ones may still decode.
 
 | Call | What it does |
 |-|-|
