@@ -42,7 +42,7 @@ demo/main.stet is a longer example. A key is any type that a Map accepts and `by
 Have each machine save and start as [Saving and restarting](#saving-and-restarting) says. Run one recovery at a time, of either kind, and don't begin another while a part that the last one rebuilt can still arrive. Once you've called a part lost, keep it out of use, even if its machine starts again.
 
 1. **Send each update along a chain:** from its controller to one backup, and from there to the other, which acknowledges it. The first passes on just what it applies or calls a repeat. Both senders keep the update until it's acknowledged, [even through a restart](#saving-and-restarting), and send it again as needed. That way, if controllers are lost, the second backup can always catch up with the first.
-2. **Before `recover`,** finish any join that has begun, pause changes, and deliver what the surviving controllers and the first backup's machine have kept. Then give the backups no more updates until the new ones are installed. `:disagreement` names a controller whose updates haven't all arrived or differ among the survivors, or whose table has already been replaced. If only one table is lost, you can instead call a backup that lags lost, and it's rebuilt too.
+2. **Before `recover`,** finish any join that has begun, [correct any wrong size](#correcting-a-tables-size), pause changes, and deliver what the surviving controllers and the first backup's machine have kept. Then give the backups no more updates until the new ones are installed. `:disagreement` names a controller whose updates haven't all arrived or differ among the survivors, or whose table has already been replaced. If only one table is lost, you can instead call a backup that lags lost, and it's rebuilt too.
 3. **After `recover`, install the first backup, and the second only once the first is saved.** The new ones refuse late updates from the lost tables. In the other order, the first could apply one that the second has shut out, and they'd never agree again. Each has to pass [the rule](#putting-a-table-or-a-backup-into-use) as it replaces the old one, in case an update got through.
 4. **Then put the rebuilt parts into use,** also by the rule. A rebuilt backup joins the *end* of the chain, so if just one backup survived, that one is the first.
 5. **If installing is cut short, or the rule keeps a part out,** drop what's left to install, and go back to step 2 with what the machines now have. A backup that wasn't reached is still good. So the pause needn't outlast a restart. If the first backup has been lost since, make sure that nothing you dropped can still arrive.
@@ -76,10 +76,15 @@ fn main() {
     message = bytes.encode(recovery)
   }
 
-  // The backups accept the notice in the chain's order, and only then do the tables go into use.
+  // The backups accept the notice in the chain's order. A table then goes into use if it has the
+  // same history as they do.
   rebuilt = (bytes.try_decode<Recovery<Text, 2>>(message) else panic("damaged")).finish()
   for edit backup in chain { _ = backup.accept(rebuilt.notice) }
-  tables = rebuilt.tables + tables
+  current = rebuilt.tables.filter(each => {
+    chain.all(backup => backup.history(each.controller) == each.history)
+  })
+
+  tables = current + tables
   Console.print("{tables[0].entries["elbow"].map(byte => Int(byte))}")  // [4, 5]
 }
 ```
@@ -95,7 +100,7 @@ fn main() {
 
 A call that's refused changes nothing, so you can try again.
 
-Across machines, send updates along the chain as above, and finish any join that has begun. If a backup is lost, the other is *the first backup* from then on, and goes on applying updates. Nothing is acknowledged until there are two again, so the senders keep every update for the new one.
+Across machines, send updates along the chain as above, finish any join that has begun, and correct any wrong size. If a backup is lost, the other is *the first backup* from then on, and goes on applying updates. Nothing is acknowledged until there are two again, so the senders keep every update for the new one.
 
 1. **Start keeping updates,** even once they're acknowledged, before you copy either backup. That includes those that are unacknowledged now. Each surviving controller keeps its own until its table is in. The first backup's machine keeps the lost tables' until step 6.
 2. **Begin with new copies** of the surviving backups, made at any moments after that. Then `apply` the lost tables' updates that the first backup has kept, in order.
@@ -125,7 +130,7 @@ fn main() {
   newcomer = Table<Text, 2>.new(2, 3, Random.bytes(8).load_le64(0))
   for edit backup in chain { _ = backup.admit(newcomer) }
   for edit older in tables { older.grow_cell_to(3) }
-  tables.push(newcomer)
+  if chain.all(backup => backup.history(2) == newcomer.history) { tables.push(newcomer) }
 
   update = tables[2].put("elbow", [4, 5])
   for edit backup in chain { _ = backup.apply(update) }
@@ -162,11 +167,11 @@ A table that's been told a wrong size works as usual, until a recovery refuses i
 
 Check the sizes before a recovery, or as soon as you suspect one:
 1. **Finish any join that has begun,** and start no other until you're done. During one, the backups may give different sizes.
-2. **Ask either backup for its `controller_count()`.** That's the right size. If both are lost, no table may be, so count the tables.
+2. **Ask either backup for its `controller_count()`.** That's the right size. If both backups are lost, count the controllers instead.
 3. **Correct each table whose `controller_count` differs,** and save it. It can keep changing meanwhile. Then try any step that was refused again.
 
 ### Putting a table or a backup into use
-**The rule: a part goes into use only if its history equals that of each backup that's in use, and of any part that it would replace.** That goes for a table that's read from a save or has just been admitted, and for every table and backup that either kind of recovery hands you. A backup's answer to a notice or an admission is no substitute, since those are repeats however old the part is.
+**The rule: a part goes into use only if its history equals that of each backup that's in use, and of any part that it would replace.** That goes for a table that's read from a save or has just been admitted, and for every table and backup that either kind of recovery hands you. A backup's answer to a notice or an admission is no substitute, since those are repeats however old the part is. If a backup's machine is restarting, wait for it.
 
 - **For a table,** wait until the backups have any updates that were saved with it, or one is refused for good. Then compare its `history` with each backup's `history(controller)`. With both backups lost, you can only trust a table that was saved at each change.
 - **For a backup,** compare `history(controller)` for every controller, once it has applied the updates that the first backup's machine has kept. That machine sends those together with its histories, so the cell can keep running. If no backup is in use, each controller sends its own instead, and the new backup's machine keeps the updates.
@@ -256,8 +261,8 @@ sums.stet says what it means to be *a backup of* some tables: it has each table'
 - No index or arithmetic in the package can panic, short of 2^56 updates to one table. `Table.new` panics if the controller isn't in the cell, and so does passing any call a size or a controller that no cell can have, such as a size of 256.
 
 ### Where the proofs stop
-- Each call is proved just for the key types and value sizes that this project uses it with. Those are among u32, Int and Text, and several sizes from 1 to 65,536 bytes. The cells in proved.stet have Text keys and values of 16 bytes.
-- No proof follows a cell through a change or a loss in the middle of a join, or through updates that are delayed. The steps to take across machines are only tested.
+- Each call is proved just for the key types and value sizes that this project uses it with. Those are among u32, Int and Text, and several sizes from 1 to 65,536 bytes. The cells in proved.stet have Text keys and values of 16 bytes. That goes for the proof that nothing panics too, which your own build doesn't repeat.
+- No proof follows a cell through a change or a loss in the middle of a join, through a restart, or through updates that are delayed. The steps to take across machines are only tested.
 - The limit on `put`'s hashing is proved in proved.stet, for those three key types. A key type of your own may do more hashing as it's encoded.
 - Recovery is proved right for survivors that hold the same changes, but all that it can compare is counts and hashes. That those are equal only if the changes are is left to the hash, and is only tested.
 - They're about values in memory. Sending and saving them, and keeping an update until it's acknowledged, are only tested.

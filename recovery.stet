@@ -30,7 +30,8 @@ RecoveryRefused is Shown {
 // Afterward `tables[i]` is controller i's, and `backups` has the plain one and then the weighted.
 //
 // The surviving backups change too: they learn to refuse late updates from the lost tables. So if
-// you passed copies, put these in place of the originals. If that's cut short, recover again.
+// you passed copies, put these in place of the originals, in the order and by the rule that
+// README.md gives.
 pub fn recover<K: Key + Copy + Owned, n>(
   edit tables: List<Table<K, n>>,
   edit backups: List<Backup<K, n>>,

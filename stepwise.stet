@@ -280,7 +280,8 @@ fn Backup.fold_in(edit self, source: Table<K, n>) {
   add_table(edit @slots, @parity, source)
 }
 
-// Rebuilds the parts that were lost. The recovery stays as it is, and can finish again.
+// Rebuilds the parts that were lost. The recovery stays as it is, and can finish again. By then its
+// parts may be outdated, so follow README.md's rule before you use one.
 pub fn Recovery.finish(self) -> Rebuilt<K, n> fails TableAwaited | RecoveryRefused {
   claim (fails TableAwaited { .. }) == not @awaits_none()
   claim if succeeds {
