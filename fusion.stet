@@ -11,7 +11,8 @@ part proofs/sum_laws, proofs/recovery_laws, proofs/solving, proofs/stepwise_laws
 
 // `must only panic explicitly` is in proved.stet and in each of this project's programs, which
 // cover this module. Here it would have every user prove the guards again, and that fails in a
-// library.
+// library. It only covers the calls that are made, so add each new one to `make_every_call` in
+// proved.stet.
 
 import bytes { Bytes }
 import splitmix
