@@ -1,3 +1,6 @@
+// The tests that need the package's private names. The others are in tests/.
+import ./tests/cells { backups_of }
+
 test "a backup holds each slot's weighted sum, and each controller's keys" {
   var tables = List.filled_by(3, controller => Table<Int, 1>.new(controller, 3, nonce: 7))
   _ = tables[0].put(10, [0x01])
@@ -40,7 +43,7 @@ test "a survivor with the right history but the wrong key or value is damaged" {
   _ = twin.put(each(5, 6, 0), [2])
   twin.history = tables[0].history
 
-  var backups: List<Backup<Int, 1>> = [Backup.new(:plain, tables), Backup.new(:weighted, tables)]
+  var backups = backups_of(tables)
   var survivors: List<Table<Int, 1>> = [twin]
   expect recover(edit survivors, edit backups) fails :damaged
 }

@@ -1,6 +1,7 @@
 // The digest has to see the whole of a change. A table that goes back to a saved state and makes a
 // change that differs only in what the digest overlooks would pass for the one in the backups.
-import fusion { Backup, Table }
+import fusion { Table }
+import ./cells { backups_of }
 
 fn new_table<n>() -> Table<Text, n> { Table.new(0, 1, nonce: 7) }
 
@@ -89,7 +90,7 @@ test "a restarted table is caught if just one byte of a long key or value differ
   var tables = List.filled_by(3, at => Table<Text, 40>.new(at, 3, nonce: 7))
   var restarted = copy tables[0]
   _ = tables[0].put("a".repeat(40), [0; 40])
-  var backups: List<Backup<Text, 40>> = [Backup.new(:plain, tables), Backup.new(:weighted, tables)]
+  var backups = backups_of(tables)
 
   at = each(0..40)
   var key = "a".repeat(40), value = [u8(0); 40]

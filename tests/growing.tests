@@ -1,11 +1,11 @@
 // Compares a cell that controllers join with one that had them all from the start.
 import fusion { Table }
 import random
-import ./cells { Cell }
+import ./cells { NumberedCell }
 
 const final_size = 5
 
-data Twins { growing: Cell, full: Cell }
+data Twins { growing: NumberedCell, full: NumberedCell }
 
 fn Twins.make_changes(edit self, edit rng: random.Rng) {
   for _ in 0..rng.below(4) {
@@ -49,7 +49,11 @@ fn Twins.join(edit self, edit rng: random.Rng) {
 
 test "a cell that grew has the same bytes, whatever changes and losses came between" (seed: u32) {
   var rng = random.new(seed)
-  var twins = Twins { growing: Cell.new(1 + rng.below(final_size - 1)), full: Cell.new(final_size) }
+  var twins = Twins {
+    growing: NumberedCell.new(1 + rng.below(final_size - 1)),
+    full: NumberedCell.new(final_size),
+  }
+
   while twins.growing.tables.size < final_size {
     twins.join(edit rng)
     if rng.chance(0.5) { twins.lose_and_recover(edit rng) }

@@ -1,21 +1,20 @@
 // A recovery's results go to several machines, so installing them can be cut short.
-import fusion { Backup }
-import ./cells { Cell, expect_refusal }
+import ./cells { Cell, NumberedCell, backups_of }
 
 // Returns a cell in which each controller has one key, and that cell with two tables rebuilt.
-fn before_and_after_recovery() -> (Cell, Cell) {
-  var before = Cell.new(4)
+fn before_and_after_recovery() -> (NumberedCell, NumberedCell) {
+  var before = NumberedCell.new(4)
   for at in 0..4 { before.put(at, 10 + at, [u8(at + 1); 3]) }
   var after = before.without([0, 1])
   after.recover()
   (before, after)
 }
 
-fn recovered(survivors: Cell, original: Cell) -> Cell {
+fn recovered(survivors: NumberedCell, original: NumberedCell) -> NumberedCell {
   var cell = copy survivors
   cell.recover()
   expect cell.tables.map(each => each.entries) == original.tables.map(each => each.entries)
-  expect cell.backups == [Backup.new(:plain, cell.tables), Backup.new(:weighted, cell.tables)]
+  expect cell.backups == backups_of(cell.tables)
   cell
 }
 
@@ -44,7 +43,7 @@ test "a table that has been replaced is refused, even if just one backup knows i
   behind = each(0, 1)
   after.backups[behind] = before.backups[behind]
   after.tables[0] = before.tables[0]
-  expect_refusal(after, :disagreement(0))
+  after.expect_no_recovery(:disagreement(0))
 }
 
 test "a backup that missed a rebuild is refused once it has applied the lost table's late update" {
@@ -55,5 +54,5 @@ test "a backup that missed a rebuild is refused once it has applied the lost tab
   if each(true, false) { after.put(0, 10, [8; 3]) }
   behind = each(0, 1)
   after.backups[behind] = before.backups[behind]
-  expect_refusal(after.without([0, 1]), :disagreement(0))
+  after.without([0, 1]).expect_no_recovery(:disagreement(0))
 }

@@ -1,8 +1,7 @@
 // Compares a cell whose tables go back to earlier states with a model that keeps whole logs.
-import bytes
 import fusion { Delivery, RecoveryRefused, Table, Update, UpdateRefused }
 import random
-import ./cells { Cell, Value }
+import ./cells { NumberedCell, Value, sent }
 
 const controllers = 3
 
@@ -26,11 +25,11 @@ fn ChangeLog.contents(self) -> Map<Int, Value> {
 }
 
 // Each has its table's log at the time.
-data Saved { encoded: List<u8>, log: ChangeLog }
+data Saved { live: Table<Int, 3>, log: ChangeLog }
 data Sent { update: Update<Int, 3>, log: ChangeLog }
 
 data LoggedCell {
-  cell: Cell,
+  cell: NumberedCell,
   table_logs: List<ChangeLog>,
   // By backup, and then by controller.
   backup_logs: List<List<ChangeLog>>,
@@ -40,16 +39,12 @@ data LoggedCell {
 
 fn LoggedCell.new() -> LoggedCell {
   logs = List.filled(controllers, ChangeLog {})
-  LoggedCell { cell: Cell.new(controllers), table_logs: logs, backup_logs: [logs, logs] }
+  LoggedCell { cell: NumberedCell.new(controllers), table_logs: logs, backup_logs: [logs, logs] }
 }
 
 // Saves the table, changes it, and delivers the update to some of the backups.
 fn LoggedCell.change(edit self, controller: Int, change: Change, deliver_to: [Int]) {
-  @saved.push(Saved {
-    encoded: bytes.encode(@cell.tables[controller]),
-    log: @table_logs[controller],
-  })
-
+  @saved.push(Saved { live: sent(@cell.tables[controller]), log: @table_logs[controller] })
   update = if change.value is some(value) {
     @cell.tables[controller].put(change.key, value)
   } else {
@@ -63,9 +58,8 @@ fn LoggedCell.change(edit self, controller: Int, change: Change, deliver_to: [In
 }
 
 fn LoggedCell.restart(edit self, saved: Saved) {
-  restarted = bytes.try_decode<Table<Int, 3>>(saved.encoded) else panic("a table should read back")
-  @table_logs[restarted.controller] = saved.log
-  @cell.tables[restarted.controller] = restarted
+  @table_logs[saved.live.controller] = saved.log
+  @cell.tables[saved.live.controller] = saved.live
 }
 
 type Answer = accepted(Delivery) | refused(UpdateRefused)

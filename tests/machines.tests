@@ -2,7 +2,7 @@
 // repeats, delays and reorders messages.
 import fusion { Backup, Controller, Notice, Rebuilt, Recovery, Table, Update }
 import random
-import ./cells { Cell, Value }
+import ./cells { Cell, NumberedCell, Value }
 
 // Places in the chain of backups.
 pub const first = 0
@@ -59,8 +59,8 @@ type Stage =
   // This has the place of the backup that's to accept the notice next.
   | notifying(Rebuilt<Int, 3>, Int)
   // After `recover`, this has what's still to replace the surviving backups, and the rebuilt parts.
-  | replacing(List<Backup<Int, 3>>, Cell)
-  | installing(Cell)
+  | replacing(List<Backup<Int, 3>>, NumberedCell)
+  | installing(NumberedCell)
 
 type Join =
   | done
@@ -87,7 +87,7 @@ pub type Running {
 }
 
 pub fn Running.new(size: Int = 3) -> Running {
-  cell = Cell.new(size)
+  cell = NumberedCell.new(size)
   Running { machines: cell.tables.map(each => Machine.new(each)), chain: cell.backups }
 }
 
@@ -389,7 +389,7 @@ fn Running.recover_at_once(edit self) -> Stage {
 fn Running.replace_a_backup(
   edit self,
   backups: [Backup<Int, 3>],
-  rebuilt: Cell,
+  rebuilt: NumberedCell,
   edit rng: random.Rng,
 ) -> Stage {
   newer = backups.first() else return :installing(rebuilt)
@@ -399,7 +399,7 @@ fn Running.replace_a_backup(
   if @receive(message) { :replacing(backups[1..], rebuilt) } else { :idle }
 }
 
-fn Running.install_a_part(edit self, take rebuilt: Cell, edit rng: random.Rng) -> Stage {
+fn Running.install_a_part(edit self, take rebuilt: NumberedCell, edit rng: random.Rng) -> Stage {
   @is_paused = false
   if rng.chance(0.5) {
     if rebuilt.backups.pop() is some(backup) and not @use_backup(backup) { @parts_kept_out += 1 }

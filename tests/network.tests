@@ -1,18 +1,16 @@
 // A cell on a network that loses, repeats, delays and reorders messages. Updates go along a chain:
 // from a controller to the plain backup, and from there to the weighted one, which acknowledges.
 import bytes
-import fusion { Backup, Table, Update }
+import fusion { Backup, Update }
 import random
-import ./cells { Cell, Value }
+import ./cells { Cell, NumberedCell, Value, plain, sent, weighted }
 
 const controllers = 3
-const plain = 0
-const weighted = 1
 
 data Message { to: Int, update: List<u8> }
 
 data Network {
-  cell: Cell,
+  cell: NumberedCell,
   // Any message that was ever sent may arrive at any time, even after its sender is lost.
   sent: List<Message> = [],
   // What each controller, and then the plain backup's host, could send again.
@@ -24,7 +22,7 @@ data Network {
 
 fn Network.new() -> Network {
   Network {
-    cell: Cell.new(controllers),
+    cell: NumberedCell.new(controllers),
     kept: List.filled(controllers + 1, List<Message>()),
     versions: List.filled_by(controllers, _ => List.filled(1, Map<Int, Value>())),
     acknowledged: List.filled(controllers, 0),
@@ -81,12 +79,7 @@ fn Network.lose_and_recover(edit self, lost: [Int]) -> List<Backup<Int, 3>> {
     for edit backup in left.backups { _ = backup.apply(decoded(message)) }
   }
 
-  left = Cell {
-    tables: bytes.try_decode<List<Table<Int, 3>>>(bytes.encode(left.tables)) else panic("tables"),
-    backups: bytes.try_decode<List<Backup<Int, 3>>>(bytes.encode(left.backups))
-      else panic("backups"),
-  }
-
+  left = Cell { tables: sent(left.tables), backups: sent(left.backups) }
   old_backups = copy left.backups
   left.recover()
   for controller, each in left.tables {
@@ -131,31 +124,4 @@ test "no acknowledged update is lost, whatever the network does" (seed: u32) {
   }
 
   _ = network.lose_and_recover([0, 1])
-}
-
-test "bytes that are cut short, or are for another size of value, don't read back" {
-  var cell = Cell.new(2)
-  update = cell.tables[0].put(1, [1, 2, 3])
-  cell.deliver(update)
-  expect bytes.try_decode<Update<Int, 4>>(bytes.encode(update)) is none
-
-  encoded = bytes.encode(cell.backups[0])
-  expect bytes.try_decode<Backup<Int, 4>>(encoded) is none
-  for size in 0..encoded.size {
-    expect bytes.try_decode<Backup<Int, 3>>(encoded[..size]) is none
-  }
-}
-
-test "with a backup to spare, recovery refuses one that has any bit flipped" {
-  var cell = Cell.new(2)
-  for key in 0..3 { cell.put(key % 2, key, [1, 2, u8(key)]) }
-
-  damaged = each(plain, weighted)
-  encoded = bytes.encode(cell.backups[damaged])
-  for bit in 0..8 * encoded.size {
-    var left = cell.without([0]), flipped = copy encoded
-    flipped[bit / 8] ^= u8(1) << (bit % 8)
-    left.backups[damaged] = bytes.try_decode<Backup<Int, 3>>(flipped) else continue
-    expect left.recover() fails _
-  }
 }

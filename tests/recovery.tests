@@ -1,10 +1,10 @@
-import fusion { Backup }
-import ./cells { Cell, Step, Value, expect_refusal }
+import fusion
+import ./cells { Cell, NumberedCell, Step, Value, backups_of }
 
 test "any two lost parts come back as a mirror would have them" (steps: List<Step>) {
-  var cell = Cell.new(4), mirrors = List.filled(4, Map<Int, Value>())
+  var cell = NumberedCell.new(4), mirrors = List.filled(4, Map<Int, Value>())
   for step in steps {
-    cell.take_step(step)
+    step.apply_to(edit cell)
     match step {
       :put(controller, key, value) => mirrors[controller][key] = value
       :remove(controller, key) => _ = mirrors[controller].swap_remove(key)
@@ -31,7 +31,7 @@ test "any two lost parts come back as a mirror would have them" (steps: List<Ste
 
 test "a cell of one or two controllers comes back from its backups alone" {
   size = each(1, 2)
-  var cell = Cell.new(size)
+  var cell = NumberedCell.new(size)
   cell.put(size - 1, 7, [1, 2, 3])
   var left = cell.without([0, size - 1])
   stepwise = left.recovered_stepwise(size)
@@ -41,7 +41,7 @@ test "a cell of one or two controllers comes back from its backups alone" {
 }
 
 // All that differs from the original is that each lost table's history records its rebuild.
-fn expect_recovered(cell: Cell, original: Cell, lost: [Int]) {
+fn expect_recovered(cell: NumberedCell, original: NumberedCell, lost: [Int]) {
   expect cell.tables.size == original.tables.size
   for at, before in original.tables {
     after = cell.tables[at]
@@ -51,12 +51,12 @@ fn expect_recovered(cell: Cell, original: Cell, lost: [Int]) {
     expect after.history == fusion.History { ..before.history, rebuilt_at }
   }
 
-  expect cell.backups == [Backup.new(:plain, cell.tables), Backup.new(:weighted, cell.tables)]
+  expect cell.backups == backups_of(cell.tables)
 }
 
 // Three tables, of 1, 2 and 3 entries.
-fn sample_cell() -> Cell {
-  var cell = Cell.new(3)
+fn sample_cell() -> NumberedCell {
+  var cell = NumberedCell.new(3)
   for controller in 0..3 {
     for key in 0..=controller { cell.put(controller, key, [u8(controller), u8(key), 0xff]) }
   }
@@ -65,27 +65,27 @@ fn sample_cell() -> Cell {
 }
 
 test "three lost parts are too many" {
-  expect_refusal(sample_cell().without([0, 1, 2]), :too_many_lost)
-  expect_refusal(sample_cell().without([0, 1, each(3, 4)]), :too_many_lost)
-  expect_refusal(sample_cell().without([2, 3, 4]), :too_many_lost)
-  expect_refusal(Cell { tables: [], backups: [] }, :too_many_lost)
+  sample_cell().without([0, 1, 2]).expect_no_recovery(:too_many_lost)
+  sample_cell().without([0, 1, each(3, 4)]).expect_no_recovery(:too_many_lost)
+  sample_cell().without([2, 3, 4]).expect_no_recovery(:too_many_lost)
+  NumberedCell { tables: [], backups: [] }.expect_no_recovery(:too_many_lost)
 }
 
 test "a part can't be given twice, or come from a cell of another size" {
   Cell { tables, backups } = sample_cell()
-  larger = Cell.new(4)
-  expect_refusal(Cell { tables: [tables[0], tables[0]], backups }, :not_one_cell)
-  expect_refusal(Cell { tables: [tables[0], larger.tables[3]], backups }, :not_one_cell)
-  expect_refusal(Cell { tables, backups: [backups[0], backups[0]] }, :not_one_cell)
-  expect_refusal(Cell { tables, backups: backups + [backups[0]] }, :not_one_cell)
-  expect_refusal(Cell { tables, backups: [backups[0], larger.backups[1]] }, :not_one_cell)
+  larger = NumberedCell.new(4)
+  Cell { tables: [tables[0], tables[0]], backups }.expect_no_recovery(:not_one_cell)
+  Cell { tables: [tables[0], larger.tables[3]], backups }.expect_no_recovery(:not_one_cell)
+  Cell { tables, backups: [backups[0], backups[0]] }.expect_no_recovery(:not_one_cell)
+  Cell { tables, backups: backups + [backups[0]] }.expect_no_recovery(:not_one_cell)
+  Cell { tables, backups: [backups[0], larger.backups[1]] }.expect_no_recovery(:not_one_cell)
 }
 
 test "a survivor that's ahead of a backup is refused until the backup catches up" {
   var cell = sample_cell()
   update = cell.tables[2].put(0, [9, 9, 9])
   for at in 0..2 {
-    expect_refusal(cell.without([0]), :disagreement(2))
+    cell.without([0]).expect_no_recovery(:disagreement(2))
     _ = cell.backups[at].apply(update)
   }
 
@@ -99,13 +99,13 @@ test "a survivor that's behind the backups is refused" {
   stale = copy cell.tables[1]
   cell.remove(1, 0)
   cell.tables[1] = stale
-  expect_refusal(cell.without([0, each(2, 3, 4)]), :disagreement(1))
+  cell.without([0, each(2, 3, 4)]).expect_no_recovery(:disagreement(1))
 }
 
 test "backups that disagree on a lost table are refused, but either one will do alone" {
   var cell = sample_cell()
   _ = cell.backups[0].apply(cell.tables[1].put(0, [9, 9, 9]))
-  expect_refusal(cell.without([1, each(0, 1)]), :disagreement(1))
+  cell.without([1, each(0, 1)]).expect_no_recovery(:disagreement(1))
 
   var acknowledged = cell.without([1, 3]), latest = cell.without([1, 4])
   acknowledged.recover()
@@ -119,7 +119,7 @@ test "a survivor with the right count but the wrong key or value is refused" {
   cell.put(1, 5, [1, 1, 1])
   _ = twin.put(each(5, 6, 0), [2, 2, 2])
   cell.tables[1] = twin
-  expect_refusal(cell.without([2]), :disagreement(1))
+  cell.without([2]).expect_no_recovery(:disagreement(1))
 }
 
 test "a lost table's late update can't take the place of its successor's" {
@@ -141,7 +141,7 @@ test "a lost table's late update can't take the place of its successor's" {
     }
   }
 
-  expect cell.backups == [Backup.new(:plain, cell.tables), Backup.new(:weighted, cell.tables)]
+  expect cell.backups == backups_of(cell.tables)
 }
 
 test "a backup that was left out of a recovery refuses the rebuilt table's updates" {
@@ -154,7 +154,7 @@ test "backups with the same counts but different keys for a lost table are refus
   var cell = sample_cell(), twin = copy cell.tables[2]
   _ = cell.backups[0].apply(cell.tables[2].put(5, [1, 1, 1]))
   _ = cell.backups[1].apply(twin.put(each(0, 6), [1, 1, 1]))
-  expect_refusal(cell.without([2, each(0, 2)]), :disagreement(2))
+  cell.without([2, each(0, 2)]).expect_no_recovery(:disagreement(2))
 }
 
 test "a recovery that's run twice can't tell its two tables apart, but their changes are caught" {
@@ -167,5 +167,5 @@ test "a recovery that's run twice can't tell its two tables apart, but their cha
   second.deliver(late)
   update = second.tables[1].put(0, [9, 9, 9])
   for edit backup in second.backups { expect backup.apply(update) fails :diverged }
-  expect_refusal(second.without([0, 2]), :disagreement(1))
+  second.without([0, 2]).expect_no_recovery(:disagreement(1))
 }

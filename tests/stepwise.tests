@@ -1,10 +1,11 @@
 // Beginning a stepwise recovery, handing in its tables and finishing.
 import bytes
-import fusion { Backup, Recovery, Table, TableAwaited }
-import ./lettered { Cell, contents, plain, sent, weighted }
+import fusion { Recovery, Table, TableAwaited }
+import ./cells { plain, sent, weighted }
+import ./lettered { LetteredCell, after_losing, cell_with_six_keys, cell_with_two_keys, contents }
 
 test "two lost tables come back from survivors that are handed in one at a time" {
-  var cell = Cell.new()
+  var cell = cell_with_six_keys()
   var recovery = cell.begin(each([0, 1], [1, 0]))
   expect recovery.awaited() == [2, 3]
   expect recovery.finish() fails TableAwaited { controller: 2 }
@@ -25,19 +26,18 @@ test "two lost tables come back from survivors that are handed in one at a time"
 
   at_once = cell.recovered_at_once([0, 1])
   cell.install(rebuilt)
-  expect bytes.encode(cell.tables) == bytes.encode(at_once.tables)
-  expect bytes.encode(cell.backups) == bytes.encode(at_once.backups)
+  expect cell.has_same_bytes_as(at_once)
 }
 
 test "three lost parts are too many to begin with" {
-  cell = Cell.new()
+  cell = cell_with_six_keys()
   expect cell.begin([0, 1, 2]) fails :too_many_lost
   expect Recovery.begin(4, [0, 1], [cell.backups[each(plain, weighted)]]) fails :too_many_lost
   expect Recovery<Text, 1>.begin(4, [0], []) fails :too_many_lost
 }
 
 test "a recovery begins only with different parts of one cell" {
-  cell = Cell.new()
+  cell = cell_with_six_keys()
   expect cell.begin([1, each(1, 4)]) fails :not_one_cell
   expect Recovery.begin(each(3, 5), [0], cell.backups) fails :not_one_cell
   expect Recovery.begin(4, [0], [cell.backups[plain], cell.backups[plain]]) fails :not_one_cell
@@ -45,7 +45,7 @@ test "a recovery begins only with different parts of one cell" {
 }
 
 test "two lost backups come back with the same bytes" {
-  cell = Cell.new()
+  cell = cell_with_six_keys()
   var recovery = Recovery<Text, 1>.begin(4, [], [])
   expect recovery.awaited() == [0, 1, 2, 3]
   for controller in [3, 1, 0, 2] { recovery.hand_in(cell.tables[controller]) }
@@ -54,11 +54,12 @@ test "two lost backups come back with the same bytes" {
 }
 
 test "a rebuilt backup has a table as it was handed in, and takes its later update" {
-  var cell = Cell.new()
+  var cell = cell_with_six_keys()
   _ = cell.backups.remove(each(weighted, plain))
   var recovery = cell.begin([0])
   recovery.hand_in(cell.tables[1])
-  update = cell.put(1, "b", 0x0a)
+  update = cell.tables[1].put("b", [0x0a])
+  cell.deliver(update)
   var rebuilt = cell.finish(recovery)
   expect contents(rebuilt.tables) == ["a=01 e=05"]
   expect rebuilt.backups.map(backup => backup.slot_count()) == [2]
@@ -66,11 +67,11 @@ test "a rebuilt backup has a table as it was handed in, and takes its later upda
   cell.install(rebuilt)
   expect rebuilt.backups[0].apply(update) == :applied
   cell.backups.append(rebuilt.backups)
-  expect cell.after_losing([0, 1]) == ["a=01 e=05", "b=0a"]
+  expect after_losing(cell, [0, 1]) == ["a=01 e=05", "b=0a"]
 }
 
 test "a table that's ahead of either copy, or behind it, is refused" {
-  var cell = Cell.new()
+  var cell = cell_with_six_keys()
   stale = copy cell.tables[2]
   _ = cell.backups[each(plain, weighted)].apply(cell.tables[2].put("c", [9]))
   var recovery = cell.begin([0, 1])
@@ -79,9 +80,9 @@ test "a table that's ahead of either copy, or behind it, is refused" {
 }
 
 test "a table with other changes, or one that was replaced, is refused, and the right one taken" {
-  var cell = Cell.new(), twin = copy cell.tables[2]
+  var cell = cell_with_six_keys(), twin = copy cell.tables[2]
   _ = twin.put("c", [8])
-  _ = cell.put(2, "c", 9)
+  cell.put(2, "c", [9])
   expect cell.begin([0, 1]).hand_in(twin) fails :disagreement(2)
 
   later = cell.recovered_at_once([2])
@@ -90,14 +91,13 @@ test "a table with other changes, or one that was replaced, is refused, and the 
   expect contents(later.finish(recovery).tables) == ["a=01 e=05", "b=02"]
 }
 
-test "with a copy to spare, a recovery refuses one that has any bit flipped" {
-  cell = Cell.new()
-  damaged = each(plain, weighted)
-  encoded = bytes.encode(cell.backups[damaged])
-  for bit in 0..8 * encoded.size {
-    var copies = copy cell.backups, flipped = copy encoded
-    flipped[bit / 8] ^= u8(1) << (bit % 8)
-    copies[damaged] = bytes.try_decode<Backup<Text, 1>>(flipped) else continue
-    expect cell.finish(Recovery.begin(4, [1], copies)) fails _
+test "copies from two cells of one size are only refused once a table is handed in" {
+  cell = cell_with_two_keys()
+  other = LetteredCell.of(List.filled_by(4, at => Table<Text, 1>.new(at, 4, nonce: 7)))
+  var recovery = Recovery.begin(4, [0, 1], [cell.backups[plain], other.backups[weighted]])
+  expect recovery.awaited() == [2, 3]
+  for survivor in [cell.tables[2], other.tables[2]] {
+    expect recovery.hand_in(survivor) fails :disagreement(2)
+    expect recovery.awaited() == [2, 3]
   }
 }

@@ -1,13 +1,14 @@
 import bytes
 import fusion { Backup, Table }
-import ./cells { Cell, Step }
+import ./cells { NumberedCell, Step }
+import ./lettered { after_losing, cell_with_two_keys }
 
 test "an updated backup equals a new one, and is the size of the largest table" (
   steps: List<Step>,
 ) {
-  var cell = Cell.new(4)
+  var cell = NumberedCell.new(4)
   for step in steps {
-    cell.take_step(step)
+    step.apply_to(edit cell)
     for backup in cell.backups {
       expect backup == Backup.new(backup.parity, cell.tables)
       expect backup.slot_count() == cell.tables.map(each => each.entries.size).max()
@@ -16,7 +17,7 @@ test "an updated backup equals a new one, and is the size of the largest table" 
 }
 
 test "a slot is given up when the last table that used it shrinks" {
-  var cell = Cell.new(2)
+  var cell = NumberedCell.new(2)
   for key in 0..3 {
     cell.put(0, key, [1, 2, 3])
     cell.put(1, key, [1, 2, 3])
@@ -31,7 +32,7 @@ test "a slot is given up when the last table that used it shrinks" {
 }
 
 test "a repeated update is ignored, however late it comes" {
-  var cell = Cell.new(2)
+  var cell = NumberedCell.new(2)
   updates = [
     cell.tables[1].put(5, [1, 2, 3]),
     cell.tables[1].put(5, [4, 5, 6]),
@@ -48,7 +49,7 @@ test "a repeated update is ignored, however late it comes" {
 }
 
 test "an update is refused until the one before it has come" {
-  var cell = Cell.new(2)
+  var cell = NumberedCell.new(2)
   first = cell.tables[0].put(1, [1, 1, 1])
   second = cell.tables[0].put(2, [2, 2, 2])
   before = copy cell
@@ -59,7 +60,7 @@ test "an update is refused until the one before it has come" {
 }
 
 test "a controller that restarts with an empty table isn't told that its update is a repeat" {
-  var cell = Cell.new(2)
+  var cell = NumberedCell.new(2)
   cell.put(0, 1, [1, 1, 1])
   before = copy cell
 
@@ -72,12 +73,12 @@ test "a controller that restarts with an empty table isn't told that its update 
 }
 
 test "an update from a controller outside the cell is refused" {
-  var cell = Cell.new(2), stranger = Table<Int, 3>.new(2, 3, nonce: 102)
+  var cell = NumberedCell.new(2), stranger = Table<Int, 3>.new(2, 3, nonce: 102)
   expect cell.backups[0].apply(stranger.put(1, [9, 9, 9])) fails :unknown_table
 }
 
 test "freeing spare room leaves a backup as it was" {
-  var cell = Cell.new(2)
+  var cell = NumberedCell.new(2)
   for key in 0..20 { cell.put(0, key, [1, 2, u8(key)]) }
   for key in 0..17 { cell.remove(0, key) }
   cell.backups[1].shrink_to_fit()
@@ -85,11 +86,20 @@ test "freeing spare room leaves a backup as it was" {
 }
 
 test "a backup doesn't grow with the number of updates" {
-  var cell = Cell.new(2)
+  var cell = NumberedCell.new(2)
   cell.put(0, 1, [0, 0, 0])
   at_first = bytes.encode(cell.backups[0]).size
   for round in 0..1000 { cell.put(0, 1, [u8(round % 256), 0, 0]) }
 
   // The count and the digest are written in as many bytes as they need.
   expect bytes.encode(cell.backups[0]).size <= at_first + 16
+}
+
+test "a put of the value that a key already has is still an update" {
+  var cell = cell_with_two_keys()
+  again = cell.tables[0].put("a", [1])
+  expect again.number == 2
+  cell.without([1]).expect_no_recovery(:disagreement(0))
+  cell.deliver(again)
+  expect after_losing(cell, [1]) == ["b=02"]
 }

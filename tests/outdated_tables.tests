@@ -1,7 +1,6 @@
-// Controller 0 goes back to a table that it saved earlier.
-import bytes
+// Controller 0 goes back to a table that it saved earlier, and uses it without comparing histories.
 import fusion { Table, Update }
-import ./cells { Cell, Value, expect_refusal }
+import ./cells { NumberedCell, Value, sent }
 
 // Each controller has one key.
 const a = 10
@@ -9,36 +8,36 @@ const b = 11
 const c = 12
 
 // Returns a cell that holds a=1, b=2 and c=3, and controller 0's table as it reads back from bytes.
-fn cell_and_saved_table() -> (Cell, Table<Int, 3>) {
-  var cell = Cell.new(3)
+fn cell_and_saved_table() -> (NumberedCell, Table<Int, 3>) {
+  var cell = NumberedCell.new(3)
   for at, key in [a, b, c] { cell.put(at, key, [u8(at + 1); 3]) }
-  saved = bytes.try_decode<Table<Int, 3>>(bytes.encode(cell.tables[0])) else panic("a table")
+  saved = sent(cell.tables[0])
   (cell, saved)
 }
 
 // Controller 0 saves its table, puts each of these in a, and goes back to what it saved.
-fn restarted_after(puts: [u8]) -> Cell {
+fn restarted_after(puts: [u8]) -> NumberedCell {
   var (cell, saved) = cell_and_saved_table()
   for byte in puts { cell.put(0, a, [byte; 3]) }
   cell.tables[0] = saved
   cell
 }
 
-fn put_a(edit cell: Cell, byte: u8) -> Update<Int, 3> { cell.tables[0].put(a, [byte; 3]) }
+fn put_a(edit cell: NumberedCell, byte: u8) -> Update<Int, 3> { cell.tables[0].put(a, [byte; 3]) }
 
-fn expect_diverged(edit cell: Cell, update: Update<Int, 3>) {
+fn expect_diverged(edit cell: NumberedCell, update: Update<Int, 3>) {
   before = copy cell
   for edit backup in cell.backups { expect backup.apply(update) fails :diverged }
   expect cell == before
 }
 
-fn expect_repeat(edit cell: Cell, update: Update<Int, 3>) {
+fn expect_repeat(edit cell: NumberedCell, update: Update<Int, 3>) {
   before = copy cell
   for edit backup in cell.backups { expect backup.apply(update) == :repeated }
   expect cell == before
 }
 
-fn expect_recovers_a(survivors: Cell, byte: u8) {
+fn expect_recovers_a(survivors: NumberedCell, byte: u8) {
   var cell = copy survivors
   cell.recover()
   expected: List<(Int, Value)> = [(a, [byte; 3]), (b, [2; 3]), (c, [3; 3])]
@@ -49,7 +48,7 @@ test "a different update with the latest number is refused, and so is a recovery
   var cell = restarted_after([9])
   update = put_a(edit cell, 7)
   expect_diverged(edit cell, update)
-  expect_refusal(cell.without([1, 2]), :disagreement(0))
+  cell.without([1, 2]).expect_no_recovery(:disagreement(0))
 }
 
 test "an update that follows a different one is refused, and its table can be rebuilt" {
@@ -64,7 +63,7 @@ test "a different update with an older number passes for a repeat, but the table
   expect_repeat(edit cell, older)
   latest = put_a(edit cell, 6)
   expect_diverged(edit cell, latest)
-  expect_refusal(cell.without([1, 2]), :disagreement(0))
+  cell.without([1, 2]).expect_no_recovery(:disagreement(0))
 
   removal = cell.tables[0].remove(a) else panic("the key was just put")
   expect_diverged(edit cell, removal)
@@ -78,7 +77,7 @@ test "backups that applied different updates with one number are refused" {
   cell.tables[0] = saved
   second = put_a(edit cell, 7)
   expect cell.backups[1].apply(second) == :applied
-  expect_refusal(cell.without([0, 1]), :disagreement(0))
+  cell.without([0, 1]).expect_no_recovery(:disagreement(0))
 }
 
 test "a saved table that makes the same changes again carries on" {
@@ -90,7 +89,7 @@ test "a saved table that makes the same changes again carries on" {
 }
 
 test "a saved table that's up to date carries on" {
-  var cell = restarted_after([]), at_first = Cell.new(3)
+  var cell = restarted_after([]), at_first = NumberedCell.new(3)
   for backup in cell.backups { expect backup.history(0) == cell.tables[0].history }
   cell.put(0, a, [7; 3])
   expect_repeat(edit cell, put_a(edit at_first, 1))
