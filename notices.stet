@@ -106,23 +106,7 @@ fn Backup.already_has(self, notice: Notice) -> Bool {
   })
 }
 
-fn History.has_rebuilds_of(self, other: History) -> Bool {
-  claim result == @knows_rebuilds_of(other)
-
-  @nonce == other.nonce and @rebuilt_at.first_items(other.rebuilt_at.size) == other.rebuilt_at
-}
-
 // The claims on `accept` are written in these terms, which share no code with it.
-
-spec fn History.knows_rebuilds_of(self, other: History) -> Bool {
-  @nonce == other.nonce
-    and @rebuilt_at.size >= other.rebuilt_at.size
-    and every at, count in other.rebuilt_at { @rebuilt_at[at] == count }
-}
-
-spec fn History.is_at_or_past(self, other: History) -> Bool {
-  @count >= other.count and (@count != other.count or @digest == other.digest)
-}
 
 // The backup knows of each rebuild that the notice tells of. Its cell may have grown since.
 pub spec fn Backup.has_heard(self, notice: Notice) -> Bool {

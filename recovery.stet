@@ -155,13 +155,6 @@ spec fn Backup.remembers(
       or @counts_as_repeat(update) == before.counts_as_repeat(update))
 }
 
-spec fn History.is_rebuild_of(self, before: History) -> Bool {
-  @nonce == before.nonce
-    and @count == before.count
-    and @digest == before.digest
-    and @rebuilt_at == before.rebuilt_at + [before.count]
-}
-
 fn sort_tables<K: Key + Copy + Owned, n>(edit tables: [Table<K, n>]) {
   proved require are_one_each(tables)
   claim are_in_order(tables, old tables)
@@ -184,12 +177,6 @@ fn complete_backups<K: Key + Copy + Owned, n>(
   if not backups.any(backup => backup.parity == :plain) { backups.push(fuse(:plain, tables)) }
   if not backups.any(backup => backup.parity == :weighted) { backups.push(fuse(:weighted, tables)) }
   if backups[0].parity != :plain { backups.swap(0, 1) }
-}
-
-fn History.after_rebuild(self) -> History {
-  claim result.is_rebuild_of(self)
-
-  History { ..self, rebuilt_at: @rebuilt_at + [@count] }
 }
 
 // Brings the backup's histories up to the tables', which have the same updates.
@@ -284,16 +271,6 @@ fn check_histories<K: Key + Copy + Owned, n>(tables: [Table<K, n>], backups: [Ba
       if not index.history.leads_to(latest) { fail :disagreement(controller) }
     }
   }
-}
-
-// A recovery may not have been installed everywhere, and a backup that it didn't reach has missed a
-// rebuild. That changed no key or value, so the backup is as good as any, until the table changes.
-fn History.leads_to(self, later: History) -> Bool {
-  claim result == @lacks_only_rebuilds_of(later)
-
-  var caught_up = copy self
-  caught_up.rebuilt_at.grow_to(later.rebuilt_at.size, @count)
-  caught_up == later
 }
 
 // A controller's history, from the backup that knows of the most rebuilds.

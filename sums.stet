@@ -19,17 +19,6 @@ pub spec fn Backup.protects(self, tables: [Table<K, n>]) -> Bool {
     and are_sums(@slots, @parity, tables)
 }
 
-// `later` has the same updates and rebuilds, and any more rebuilds came after the latest update.
-spec fn History.lacks_only_rebuilds_of(self, later: History) -> Bool {
-  @nonce == later.nonce
-    and @count == later.count
-    and @digest == later.digest
-    and @rebuilt_at.size <= later.rebuilt_at.size
-    and every at, count in later.rebuilt_at {
-      count == if at < @rebuilt_at.size { @rebuilt_at[at] } else { @count }
-    }
-}
-
 // There's one table from each controller, in order.
 pub spec fn is_whole_cell<K: Key + Copy + Owned, n>(tables: [Table<K, n>]) -> Bool {
   tables.size >= 1 and every at, each in tables {

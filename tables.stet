@@ -12,16 +12,6 @@ pub type Table<K: Key + Copy + Owned, n> {
 } where controller < controller_count
   claim @history.is_in_order()
 
-// Says which updates a table has made, or which of them a backup has applied. A table that goes
-// back to a saved state uses its numbers again, so `digest` is a hash of all the changes, in order.
-// `rebuilt_at` has the count at each time that recovery rebuilt the table.
-pub data History { nonce: u64, count: Size = 0, digest: u64, rebuilt_at: List<Size> = [] }
-
-// No rebuild comes after the latest update.
-spec fn History.is_in_order(self) -> Bool {
-  every earlier in @rebuilt_at { earlier <= @count }
-}
-
 // One change to a table, as the backups need it. A table numbers its updates from 1.
 pub type Update<K: Key + Copy + Owned, n> {
   pub readonly controller: Controller,
@@ -89,14 +79,14 @@ pub fn Table.put<K: Bytes<bytes.Anywhere> + Key + Copy + Owned, n>(
   size = @entries.size
   slot = @entries.position_or_insert(key, value)
   if slot == size {
-    digest = chain(@history.digest, :append, xxh.xxh64(bytes.encode(key)), value)
+    digest = extend_digest(@history.digest, :append, xxh.xxh64(bytes.encode(key)), value)
     return @next_update(:append(key, value), digest)
   }
 
   edit stored = @entries.value_at(slot)
   change = Change<K, n>.overwrite(difference(slot, stored, value))
   stored = value
-  @next_update(change, chain(@history.digest, :overwrite, u64(slot), value))
+  @next_update(change, extend_digest(@history.digest, :overwrite, u64(slot), value))
 }
 
 // Removes an entry, and returns the update for the backups. If the key isn't there, nothing changes
@@ -147,7 +137,7 @@ pub fn Table.remove(edit self, key: K) -> Update<K, n>? {
     cases at == slot, at == @entries.size
   }
 
-  @next_update(change, chain(@history.digest, :remove, u64(slot), []))
+  @next_update(change, extend_digest(@history.digest, :remove, u64(slot), []))
 }
 
 fn Table.next_update(edit self, take change: Change<K, n>, digest: u64) -> Update<K, n> {
@@ -162,21 +152,6 @@ fn Table.next_update(edit self, take change: Change<K, n>, digest: u64) -> Updat
     digest,
     change,
   }
-}
-
-type ChangeKind = append | overwrite | remove
-
-// Adds a change to a digest. `entry` is the hash of a new key, or the slot of an old one, whose key
-// and value are in the digest already.
-fn chain(digest: u64, kind: ChangeKind, entry: u64, value: [u8]) -> u64 {
-  with_kind = splitmix.mix(digest ^ u64(Int(kind)))
-  xxh.xxh64(value, seed: splitmix.mix(with_kind ^ entry))
-}
-
-// What `chain` has to work out, with each kind of change by its number. Digests are saved, so this
-// can't change.
-spec fn hash_of(digest: u64, kind: u64, entry: u64, value: [u8]) -> u64 {
-  xxh.xxh64(value, seed: splitmix.mix(splitmix.mix(digest ^ kind) ^ entry))
 }
 
 fn difference<n>(slot: Size, before: [u8; n], after: [u8; n]) -> Difference<n> {

@@ -129,12 +129,6 @@ inline fn Backup.answer_to(self, update: Update<K, n>) -> Delivery fails UpdateR
   :applied
 }
 
-fn History.has_number_of<K: Key + Copy + Owned, n>(self, update: Update<K, n>) -> Bool {
-  if update.nonce != @nonce { return false }
-  if update.generation < @rebuilt_at.size { return update.number <= @rebuilt_at[update.generation] }
-  update.generation == @rebuilt_at.size and update.number <= @count
-}
-
 // Says why an update with a new number can't be applied next, or returns none if it can.
 fn KeyIndex.refusal<K: Key + Copy + Owned, n>(self, update: Update<K, n>) -> UpdateRefused? {
   generation = @history.rebuilt_at.size
@@ -158,17 +152,6 @@ fn is_in_use<K: Key + Copy + Owned>(indexes: [KeyIndex<K>], slot: Size) -> Bool 
 }
 
 // The claims on `apply` are written in these terms, which share no code with it.
-
-spec fn History.has_reached<K: Key + Copy + Owned, n>(self, update: Update<K, n>) -> Bool {
-  counts_by_generation = @rebuilt_at + [@count]
-  update.nonce == @nonce
-    and update.generation < counts_by_generation.size
-    and update.number <= counts_by_generation[update.generation]
-}
-
-spec fn History.is_just_before<K: Key + Copy + Owned, n>(self, update: Update<K, n>) -> Bool {
-  update.nonce == @nonce and update.generation == @rebuilt_at.size and update.number == @count + 1
-}
 
 spec fn Backup.counts_as_repeat(self, update: Update<K, n>) -> Bool {
   history = @indexes.get(update.controller)?.history else return false
