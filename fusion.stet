@@ -6,7 +6,8 @@
 
 pub module
 
-part tables, histories, backups, updates, recovery, stepwise, notices, joining, sums, partial_sums
+part tables, histories, backups, updates, recovery, stepwise, solver, notices, joining
+part sums, partial_sums
 part proofs/sum_laws, proofs/recovery_laws, proofs/solving, proofs/stepwise_laws
 
 // `must only panic explicitly` is in proved.stet and in each of this project's programs, which

@@ -80,21 +80,6 @@ spec fn Backup.adds_up_to(self, tables: [Table<K, n>]) -> Bool {
   (every each in tables { @has_keys_of(each) }) and are_sums(@slots, @parity, tables)
 }
 
-// There's a table for each lost controller, with the latest history and one more rebuild.
-spec fn are_rebuilt<K: Key + Copy + Owned, n>(
-  rebuilt: [Table<K, n>],
-  lost: [Controller],
-  backups: [Backup<K, n>],
-) -> Bool {
-  rebuilt.size == lost.size and every at, each in rebuilt {
-    backups.size > 0
-      and (every backup in backups { each.controller < backup.indexes.size })
-      and each.controller == lost[at]
-      and each.controller_count == backups[0].indexes.size
-      and each.history.is_rebuild_of(latest_history(backups, each.controller))
-  }
-}
-
 // It's `before`, with the tables' histories.
 spec fn Backup.has_noted(self, before: Backup<K, n>, tables: [Table<K, n>]) -> Bool {
   @parity == before.parity

@@ -11,11 +11,26 @@ spec fn are_enough<K: Key + Copy + Owned, n>(
   are_one_cell(tables, backups, size) and 1 <= size <= tables.size + backups.size
 }
 
-// Each of these tables holds what its controller's does in the cell.
-spec fn are_from<K: Key + Copy + Owned, n>(tables: [Table<K, n>], cell: [Table<K, n>]) -> Bool {
-  every each in tables {
-    each.controller < cell.size and each.holds_same_as(cell[each.controller])
-  }
+// There are as many independent equations as unknowns, and every backup knows every controller.
+spec fn is_solvable<K: Key + Copy + Owned, n>(
+  lost: [Controller],
+  tables: [Table<K, n>],
+  backups: [Backup<K, n>],
+) -> Bool {
+  lost.size <= backups.size <= 2
+    and (lost.size < 2 or (lost[0] != lost[1] and backups[0].parity != backups[1].parity))
+    and every backup in backups {
+      (every controller in lost { controller < backup.indexes.size })
+        and every each in tables { each.controller < backup.indexes.size }
+    }
+}
+
+spec fn have_same_sizes<K: Key + Copy + Owned, n>(
+  remainders: [List<[u8; n]>],
+  backups: [Backup<K, n>],
+) -> Bool {
+  remainders.size == backups.size
+    and every at, backup in backups { remainders[at].size == backup.slots.size }
 }
 
 // The backups protect the cell, the known tables are from it, and the rest of it is missing.
