@@ -6,8 +6,12 @@
 
 pub module
 
-part tables, histories, backups, updates, recovery, stepwise, solver, notices, joining
+part tables, histories, backups, updates, recovery, stepwise, survivors, solver, notices, joining
+
+// A term in a public call's claims is defined in these, or at the end of one of the files above.
 part sums, partial_sums
+
+// These have the lemmas, and the terms that only private functions use.
 part proofs/sum_laws, proofs/recovery_laws, proofs/solving, proofs/stepwise_laws
 
 // `must only panic explicitly` is in proved.stet and in each of this project's programs, which

@@ -1,30 +1,6 @@
-// Rebuilding what a cell has lost, from what's left.
+// Rebuilding what a cell has lost in one call, with all of its survivors at hand.
 
 part of fusion
-
-// A backup also gives these reasons for refusing a notice or a newcomer.
-pub type RecoveryRefused =
-  // More than two of the cell's tables and backups are missing.
-  | too_many_lost
-  // A table or a backup was given twice, or they're from cells of different sizes. Or a newcomer's
-  // table has been used, or isn't the next and last of the cell.
-  | not_one_cell
-  // The survivors haven't all seen the same updates from this controller, or its table is one that
-  // a recovery has since replaced. Or a newcomer's number belongs to another table.
-  | disagreement(Controller)
-  // The survivors have seen the same updates, but their keys or values don't fit together.
-  | damaged
-
-RecoveryRefused is Shown {
-  fn text(self) -> Text {
-    match self {
-      :too_many_lost => "more than two tables and backups are lost"
-      :not_one_cell => "the survivors aren't different parts of one cell"
-      :disagreement(controller) => "the survivors disagree on controller {controller}'s updates"
-      :damaged => "the survivors' keys or values don't fit together"
-    }
-  }
-}
 
 // Takes a cell's surviving tables and backups, in any order, and adds the ones that are missing.
 // Afterward `tables[i]` is controller i's, and `backups` has the plain one and then the weighted.
@@ -95,6 +71,125 @@ pub fn recover<K: Key + Copy + Owned, n>(
   complete_backups(edit backups, tables)
 }
 
+// Lists the controllers that have no table. There has to be a backup left for each of them.
+fn lost_controllers<K: Key + Copy + Owned, n>(
+  tables: [Table<K, n>],
+  backups: [Backup<K, n>],
+) -> List<Controller> fails RecoveryRefused {
+  claim if succeeds { is_solvable(result, tables, backups) }
+  claim if succeeds { 1 <= result.size + tables.size <= max_controllers }
+  claim if succeeds { are_one_cell(tables, backups, result.size + tables.size) }
+  claim if succeeds { are_missing(result, tables) }
+  claim every size: Int {
+    if are_enough(tables, backups, size) { succeeds }
+  }
+
+  size =
+    backups.first()?.indexes.size else tables.first()?.controller_count else fail :too_many_lost
+  check_backups(backups, size)
+
+  var has_survived = List.filled(size, false)
+  for at, each in tables {
+    invariant has_survived.count(flag => flag) == at
+    invariant are_one_cell(tables[..at], backups, size)
+    invariant every controller in 0..size {
+      has_survived[controller] == any done in 0..at { tables[done].controller == controller }
+    }
+
+    if each.controller_count != size or has_survived[each.controller] { fail :not_one_cell }
+    has_survived[each.controller] = true
+  }
+
+  var lost = List<Controller>()
+  for controller in 0..size {
+    invariant lost.size + has_survived[..controller].count(flag => flag) == controller
+    invariant every at, each in lost { each < controller and (at == 0 or lost[at - 1] < each) }
+
+    if not has_survived[controller] { lost.push(controller) }
+  }
+
+  if lost.size > backups.size { fail :too_many_lost }
+  lost
+}
+
+// Takes the survivors out of the backups' sums, and solves what's left.
+fn rebuild_tables<K: Key + Copy + Owned, n>(
+  lost: [Controller],
+  tables: [Table<K, n>],
+  backups: [Backup<K, n>],
+) -> List<Table<K, n>> fails RecoveryRefused {
+  proved require is_solvable(lost, tables, backups)
+  proved require are_one_cell(tables, backups, lost.size + tables.size), are_missing(lost, tables)
+  claim every cell: List<Table<K, n>> {
+    if are_survivors_of(tables, backups, cell) { succeeds and are_from(tables + result, cell) }
+  }
+
+  claim if succeeds { are_rebuilt(result, lost, backups) }
+  claim if succeeds {
+    every backup in backups { backup.adds_up_to(tables + result) }
+  }
+
+  // Each backup's slots, less the tables that are known so far.
+  var remainders = backups.map(backup => backup.slots)
+
+  // A cell's survivors have the keys that its backups list, so none is refused as damaged.
+  prove every cell: List<Table<K, n>> {
+    if are_survivors_of(tables, backups, cell) {
+      is_solution(cell, tables, lost, backups) and every backup in backups {
+        every each in tables { backup.has_keys_of(each) }
+      }
+    }
+  }
+
+  for at, each in tables {
+    invariant are_remainders(remainders, backups, tables[..at])
+
+    take_out(edit remainders, backups, each)
+  }
+
+  prove every cell: List<Table<K, n>> {
+    if are_survivors_of(tables, backups, cell) { are_shares_of(remainders, backups, cell, lost) }
+  } by {
+    survivors_leave_the_lost(cell, tables, lost, backups, remainders)
+  }
+
+  solve_tables(lost, backups, edit remainders)
+}
+
+fn sort_tables<K: Key + Copy + Owned, n>(edit tables: [Table<K, n>]) {
+  proved require are_one_each(tables)
+  claim are_in_order(tables, old tables)
+
+  tables.sort_by(each => each.controller)
+  proof sorted_tables_are_in_order(tables, old tables)
+}
+
+// Brings the backup's histories up to the tables', which have the same updates.
+fn Backup.note_rebuilds(edit self, tables: [Table<K, n>]) {
+  proved require tables.size == @indexes.size
+  claim @has_noted(old self, tables)
+
+  for at, each in tables { @indexes[at].history = each.history }
+}
+
+// Adds the backups that are missing, and puts the plain one first.
+fn complete_backups<K: Key + Copy + Owned, n>(
+  edit backups: List<Backup<K, n>>,
+  tables: [Table<K, n>],
+) {
+  require 1 <= tables.size <= max_controllers
+  proved require is_whole_cell(tables), have_different_parities(backups)
+  claim if (old backups).all(backup => backup.is_backup_of(tables)) {
+    are_backups_of(backups, tables)
+  }
+
+  if not backups.any(backup => backup.parity == :plain) { backups.push(fuse(:plain, tables)) }
+  if not backups.any(backup => backup.parity == :weighted) { backups.push(fuse(:weighted, tables)) }
+  if backups[0].parity != :plain { backups.swap(0, 1) }
+}
+
+// The claims on `recover` are written in these terms, which share no code with it.
+
 // They're some of the cell's tables and backups, in any order, and at most two parts are missing.
 pub spec fn are_survivors_of<K: Key + Copy + Owned, n>(
   tables: [Table<K, n>],
@@ -153,182 +248,4 @@ spec fn Backup.remembers(
   @supersedes(update) == (before.supersedes(update) or is_late)
     and (update.generation > history.rebuilt_at.size
       or @counts_as_repeat(update) == before.counts_as_repeat(update))
-}
-
-fn sort_tables<K: Key + Copy + Owned, n>(edit tables: [Table<K, n>]) {
-  proved require are_one_each(tables)
-  claim are_in_order(tables, old tables)
-
-  tables.sort_by(each => each.controller)
-  proof sorted_tables_are_in_order(tables, old tables)
-}
-
-// Adds the backups that are missing, and puts the plain one first.
-fn complete_backups<K: Key + Copy + Owned, n>(
-  edit backups: List<Backup<K, n>>,
-  tables: [Table<K, n>],
-) {
-  require 1 <= tables.size <= max_controllers
-  proved require is_whole_cell(tables), have_different_parities(backups)
-  claim if (old backups).all(backup => backup.is_backup_of(tables)) {
-    are_backups_of(backups, tables)
-  }
-
-  if not backups.any(backup => backup.parity == :plain) { backups.push(fuse(:plain, tables)) }
-  if not backups.any(backup => backup.parity == :weighted) { backups.push(fuse(:weighted, tables)) }
-  if backups[0].parity != :plain { backups.swap(0, 1) }
-}
-
-// Brings the backup's histories up to the tables', which have the same updates.
-fn Backup.note_rebuilds(edit self, tables: [Table<K, n>]) {
-  proved require tables.size == @indexes.size
-  claim @has_noted(old self, tables)
-
-  for at, each in tables { @indexes[at].history = each.history }
-}
-
-// Lists the controllers that have no table. There has to be a backup left for each of them.
-fn lost_controllers<K: Key + Copy + Owned, n>(
-  tables: [Table<K, n>],
-  backups: [Backup<K, n>],
-) -> List<Controller> fails RecoveryRefused {
-  claim if succeeds { is_solvable(result, tables, backups) }
-  claim if succeeds { 1 <= result.size + tables.size <= max_controllers }
-  claim if succeeds { are_one_cell(tables, backups, result.size + tables.size) }
-  claim if succeeds { are_missing(result, tables) }
-  claim every size: Int {
-    if are_enough(tables, backups, size) { succeeds }
-  }
-
-  size =
-    backups.first()?.indexes.size else tables.first()?.controller_count else fail :too_many_lost
-  check_backups(backups, size)
-
-  var has_survived = List.filled(size, false)
-  for at, each in tables {
-    invariant has_survived.count(flag => flag) == at
-    invariant are_one_cell(tables[..at], backups, size)
-    invariant every controller in 0..size {
-      has_survived[controller] == any done in 0..at { tables[done].controller == controller }
-    }
-
-    if each.controller_count != size or has_survived[each.controller] { fail :not_one_cell }
-    has_survived[each.controller] = true
-  }
-
-  var lost = List<Controller>()
-  for controller in 0..size {
-    invariant lost.size + has_survived[..controller].count(flag => flag) == controller
-    invariant every at, each in lost { each < controller and (at == 0 or lost[at - 1] < each) }
-
-    if not has_survived[controller] { lost.push(controller) }
-  }
-
-  if lost.size > backups.size { fail :too_many_lost }
-  lost
-}
-
-fn check_backups<K: Key + Copy + Owned, n>(backups: [Backup<K, n>], size: Int)
-    fails RecoveryRefused {
-  if backups.size > 2 or backups.any(backup => backup.indexes.size != size) { fail :not_one_cell }
-  if backups is [a, b] and a.parity == b.parity { fail :not_one_cell }
-}
-
-// Sums taken at different moments would solve to values that no table ever held. So each table has
-// to agree with each backup, and the backups with each other, on the lost tables too.
-fn check_histories<K: Key + Copy + Owned, n>(tables: [Table<K, n>], backups: [Backup<K, n>])
-    fails RecoveryRefused {
-  proved require backups.size <= 2,
-    every backup in backups {
-      backup.indexes.size == backups[0].indexes.size
-        and every each in tables { each.controller < backup.indexes.size }
-    }
-
-  claim succeeds == all_agree(tables, backups)
-
-  for backup in backups {
-    for each in tables {
-      history = backup.indexes[each.controller].history
-      if not history.leads_to(each.history) { fail :disagreement(each.controller) }
-    }
-
-    for controller, index in backup.indexes {
-      latest = latest_history(backups, controller)
-      if not index.history.leads_to(latest) { fail :disagreement(controller) }
-    }
-  }
-}
-
-// A controller's history, from the backup that knows of the most rebuilds.
-fn latest_history<K: Key + Copy + Owned, n>(
-  backups: [Backup<K, n>],
-  controller: Controller,
-) -> read History {
-  proved require backups.size > 0, every backup in backups { controller < backup.indexes.size }
-
-  first = backups[0].indexes[controller].history
-  last = backups[backups.size - 1].indexes[controller].history
-  if last.rebuilt_at.size > first.rebuilt_at.size { last } else { first }
-}
-
-// All have the same updates, and a backup lacks at most the latest rebuilds of a table.
-spec fn all_agree<K: Key + Copy + Owned, n>(
-  tables: [Table<K, n>],
-  backups: [Backup<K, n>],
-) -> Bool {
-  every backup in backups {
-    (every each in tables {
-      each.controller < backup.indexes.size
-        and backup.indexes[each.controller].history.lacks_only_rebuilds_of(each.history)
-    })
-      and every other in backups {
-        other.indexes.size == backup.indexes.size and every controller, index in other.indexes {
-          index.history.lacks_only_rebuilds_of(backup.indexes[controller].history)
-            or backup.indexes[controller].history.lacks_only_rebuilds_of(index.history)
-        }
-      }
-  }
-}
-
-fn rebuild_tables<K: Key + Copy + Owned, n>(
-  lost: [Controller],
-  tables: [Table<K, n>],
-  backups: [Backup<K, n>],
-) -> List<Table<K, n>> fails RecoveryRefused {
-  proved require is_solvable(lost, tables, backups)
-  proved require are_one_cell(tables, backups, lost.size + tables.size), are_missing(lost, tables)
-  claim every cell: List<Table<K, n>> {
-    if are_survivors_of(tables, backups, cell) { succeeds and are_from(tables + result, cell) }
-  }
-
-  claim if succeeds { are_rebuilt(result, lost, backups) }
-  claim if succeeds {
-    every backup in backups { backup.adds_up_to(tables + result) }
-  }
-
-  // Each backup's slots, less the tables that are known so far.
-  var remainders = backups.map(backup => backup.slots)
-
-  // A cell's survivors have the keys that its backups list, so none is refused as damaged.
-  prove every cell: List<Table<K, n>> {
-    if are_survivors_of(tables, backups, cell) {
-      is_solution(cell, tables, lost, backups) and every backup in backups {
-        every each in tables { backup.has_keys_of(each) }
-      }
-    }
-  }
-
-  for at, each in tables {
-    invariant are_remainders(remainders, backups, tables[..at])
-
-    take_out(edit remainders, backups, each)
-  }
-
-  prove every cell: List<Table<K, n>> {
-    if are_survivors_of(tables, backups, cell) { are_shares_of(remainders, backups, cell, lost) }
-  } by {
-    survivors_leave_the_lost(cell, tables, lost, backups, remainders)
-  }
-
-  solve_tables(lost, backups, edit remainders)
 }

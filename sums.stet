@@ -32,6 +32,11 @@ spec fn Backup.has_indexes_of(self, tables: [Table<K, n>]) -> Bool {
   }
 }
 
+spec fn Backup.has_keys_of(self, known: Table<K, n>) -> Bool {
+  known.controller < @indexes.size
+    and identical(@indexes[known.controller].keys, known.entries.keys())
+}
+
 spec fn are_sums<K: Key + Copy + Owned, n>(
   sums: [[u8; n]],
   parity: Parity,

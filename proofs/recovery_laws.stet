@@ -2,26 +2,6 @@
 
 part of fusion
 
-// They're different parts of a cell of this size.
-spec fn are_one_cell<K: Key + Copy + Owned, n>(
-  tables: [Table<K, n>],
-  backups: [Backup<K, n>],
-  size: Int,
-) -> Bool {
-  have_different_controllers(tables)
-    and have_different_parities(backups)
-    and (every each in tables { each.controller_count == size })
-    and every backup in backups { backup.indexes.size == size }
-}
-
-spec fn have_different_controllers<K: Key + Copy + Owned, n>(tables: [Table<K, n>]) -> Bool {
-  tables.all_distinct(each => each.controller)
-}
-
-spec fn have_different_parities<K: Key + Copy + Owned, n>(backups: [Backup<K, n>]) -> Bool {
-  backups.size <= 1 or (backups.size == 2 and backups[0].parity != backups[1].parity)
-}
-
 // `lost` has the cell's other controllers.
 spec fn are_missing<K: Key + Copy + Owned, n>(lost: [Controller], tables: [Table<K, n>]) -> Bool {
   lost.all_distinct(controller => controller) and every controller in lost {
@@ -46,11 +26,6 @@ spec fn are_in_order<K: Key + Copy + Owned, n>(cell: [Table<K, n>], found: [Tabl
     and every each in cell {
       any other in found { identical(each, other) }
     }
-}
-
-spec fn Backup.has_keys_of(self, known: Table<K, n>) -> Bool {
-  known.controller < @indexes.size
-    and identical(@indexes[known.controller].keys, known.entries.keys())
 }
 
 // These sums are what's left of the backup's once the known tables have been taken out.
