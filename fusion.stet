@@ -6,7 +6,8 @@
 
 pub module
 
-part tables, histories, backups, updates, recovery, stepwise, survivors, solver, notices, joining
+part tables, histories, backups, updates, joining, sizes
+part recovery, stepwise, notices, survivors, solver
 
 // A term in a public call's claims is defined in these, or at the end of one of the files above.
 part sums, partial_sums
