@@ -30,6 +30,9 @@ pub type Backup<K: Key + Copy + Owned, n> {
   claim every index in @indexes { index.keys.size <= @slots.size }
   claim any index in @indexes { index.keys.size == @slots.size }
 
+  // This covers `apply`, `accept` and `admit`, and any method that's added to change a backup.
+  claim every pub method { @has_forgotten_nothing_since(old self) }
+
 // One controller's keys, in the order of their slots. An update names its slot, so a backup never
 // looks a key up, and needs no hash table.
 data KeyIndex<K: Key + Copy + Owned> { history: History, keys: List<K> }
@@ -133,4 +136,19 @@ pub fn Backup.shrink_to_fit(edit self) {
 
   @slots.shrink_to_fit()
   for edit index in @indexes { index.keys.shrink_to_fit() }
+}
+
+// An update, a notice or an admission that was a repeat still is. A lost table's late update stays
+// shut out, however many more its successor makes.
+spec fn Backup.has_forgotten_nothing_since(self, before: Backup<K, n>) -> Bool {
+  (every update: Update<K, n> {
+    (if before.counts_as_repeat(update) { @counts_as_repeat(update) })
+      and if before.supersedes(update) { @supersedes(update) }
+  })
+    and (every notice: Notice {
+      if before.has_heard(notice) { @has_heard(notice) }
+    })
+    and every newcomer: Table<K, n> {
+      if before.has_admitted(newcomer) { @has_admitted(newcomer) }
+    }
 }

@@ -31,20 +31,6 @@ pub fn Backup.admit(edit self, newcomer: Table<K, n>) -> Delivery fails Recovery
     newcomer_adds_nothing(@slots, @parity, newcomer, cell, grown)
   }
 
-  // It forgets no update, notice or admission.
-  claim every update: Update<K, n> {
-    (if (old self).counts_as_repeat(update) { @counts_as_repeat(update) })
-      and if (old self).supersedes(update) { @supersedes(update) }
-  }
-
-  claim every notice: Notice {
-    if (old self).has_heard(notice) { @has_heard(notice) }
-  }
-
-  claim every other: Table<K, n> {
-    if (old self).has_admitted(other) { @has_admitted(other) }
-  }
-
   controller = newcomer.controller
   is_last = controller == newcomer.controller_count - 1
   if not newcomer.is_unused() or not is_last or controller > @indexes.size { fail :not_one_cell }

@@ -43,20 +43,6 @@ pub fn Backup.accept(edit self, notice: Notice) -> Delivery fails RecoveryRefuse
     if succeeds { is_backup_after_notice(old self, self, notice, cell, now) }
   }
 
-  // It forgets no update, notice or admission.
-  claim every update: Update<K, n> {
-    (if (old self).counts_as_repeat(update) { @counts_as_repeat(update) })
-      and if (old self).supersedes(update) { @supersedes(update) }
-  }
-
-  claim every other: Notice {
-    if (old self).has_heard(other) { @has_heard(other) }
-  }
-
-  claim every newcomer: Table<K, n> {
-    if (old self).has_admitted(newcomer) { @has_admitted(newcomer) }
-  }
-
   // A repeat comes first, since controllers may have joined since the notice was made.
   if @already_has(notice) { return :repeated }
   if notice.histories.size != @indexes.size { fail :not_one_cell }

@@ -65,25 +65,8 @@ pub fn Backup.apply(edit self, update: Update<K, n>) -> Delivery fails UpdateRef
   // However large the tables are, it adds a multiple of a value to a slot at most twice.
   claim field.add_multiple.calls.size <= 2
 
-  // No update is ever forgotten, so none can be applied twice.
+  // The update is now a repeat, and Backup claims that it stays one. So none is applied twice.
   claim if succeeds { @counts_as_repeat(update) and not @is_waiting_for(update) }
-  claim every other: Update<K, n> {
-    if (old self).counts_as_repeat(other) { @counts_as_repeat(other) }
-  }
-
-  // A lost table's late update stays shut out, however many more its successor makes.
-  claim every other: Update<K, n> {
-    if (old self).supersedes(other) { @supersedes(other) }
-  }
-
-  // A notice or an admission stays a repeat too.
-  claim every notice: Notice {
-    if (old self).has_heard(notice) { @has_heard(notice) }
-  }
-
-  claim every newcomer: Table<K, n> {
-    if (old self).has_admitted(newcomer) { @has_admitted(newcomer) }
-  }
 
   if @answer_to(update) == :repeated { return :repeated }
 
