@@ -179,9 +179,8 @@ fn complete_backups<K: Key + Copy + Owned, n>(
 ) {
   require 1 <= tables.size <= max_controllers
   proved require is_whole_cell(tables), have_different_parities(backups)
-  claim if (old backups).all(backup => backup.is_backup_of(tables)) {
-    are_backups_of(backups, tables)
-  }
+  proved require every backup in backups { backup.is_backup_of(tables) }
+  claim are_backups_of(backups, tables)
 
   if not backups.any(backup => backup.parity == :plain) { backups.push(fuse(:plain, tables)) }
   if not backups.any(backup => backup.parity == :weighted) { backups.push(fuse(:weighted, tables)) }

@@ -104,6 +104,9 @@ fn take_out<K: Key + Copy + Owned, n>(
   claim succeeds == every backup in backups { backup.has_keys_of(known) }
   claim if succeeds { have_lost_share(remainders, old remainders, backups, known) }
   claim fails == (fails :damaged)
+
+  // This is for any tables that were taken out before, since `solve_tables` isn't told which they
+  // were. A stepwise recovery doesn't keep them.
   claim every taken: List<Table<K, n>> {
     if succeeds and are_remainders(old remainders, backups, taken) {
       are_remainders(remainders, backups, taken + [known])

@@ -272,7 +272,7 @@ pub fn Recovery.hand_in(edit self, survivor: Table<K, n>) fails RecoveryRefused 
 // already, that takes them out.
 fn Backup.fold_in(edit self, source: Table<K, n>) {
   proved require source.controller < @indexes.size
-  require @indexes[source.controller].keys.size <= source.entries.size
+  proved require @indexes[source.controller].keys.size <= source.entries.size
   claim @has_folded_in(old self, source)
 
   @indexes[source.controller] = KeyIndex { history: source.history, keys: source.entries.keys() }
