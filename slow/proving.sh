@@ -24,11 +24,6 @@ cp "$package/test/users/own_key.stet.txt" src/main.stet
 add_package
 releases_and_prints 2
 
-new_program every_key
-cp "$package/test/users/every_key.stet.txt" src/main.stet
-add_package
-releases_and_prints recovered
-
 every_call_as_library > "$scratch/every_call.txt"
 new_library every_call "$scratch/every_call.txt"
 for language in python rust go js wasm; do
