@@ -1,27 +1,13 @@
 // Helpers for other tests: a cell whose machines follow README.md's steps, on a network that loses,
 // repeats, delays and reorders messages.
-import fusion { Backup, Controller, Notice, Rebuilt, Recovery, Table, Update }
+import fusion { Backup, Controller, Rebuilt, Recovery, Table, Update }
 import random
 import ./cells { Cell, NumberedCell, Value }
-
-// Places in the chain of backups.
-pub const first = 0
-pub const second = 1
-
-// A notice comes with the size that the cell had then.
-type Content =
-  | update(Update<Int, 3>)
-  | notice(Notice, Int)
-  | admission(Table<Int, 3>)
-  | install(Backup<Int, 3>)
-
-data Message { to: Int, content: Content }
+import ./model/checker { Checker }
+import ./model/network { Message, Network, first, read_update, second, update_message }
 
 data Machine {
   live: Table<Int, 3>?,
-  // Its table's contents after each of its updates, kept by plain mirroring.
-  versions: List<Map<Int, Value>>,
-  acknowledged: Int = 0,
   // Its updates that it has kept, and those that the first backup has.
   kept: List<Update<Int, 3>> = [],
   kept_by_backup: List<Update<Int, 3>> = [],
@@ -39,7 +25,7 @@ data Saved {
 }
 
 fn Machine.new(empty: Table<Int, 3>) -> Machine {
-  Machine { live: empty, versions: [Map()], saved: Saved { live: empty } }
+  Machine { live: empty, saved: Saved { live: empty } }
 }
 
 fn Machine.save(edit self) {
@@ -71,8 +57,8 @@ type Join =
 pub type Running {
   machines: List<Machine>,
   pub readonly chain: List<Backup<Int, 3>>,
-  // Any message that was ever sent may arrive at any time, even after its sender is lost.
-  sent: List<Message> = [],
+  network: Network = Network.new(),
+  checker: Checker = Checker.new(),
   stage: Stage = :idle,
   // Whether the next recovery has the whole cell on one machine.
   pub recovers_at_once: Bool = false,
@@ -88,7 +74,14 @@ pub type Running {
 
 pub fn Running.new(size: Int = 3) -> Running {
   cell = NumberedCell.new(size)
-  Running { machines: cell.tables.map(each => Machine.new(each)), chain: cell.backups }
+  var running = Running { machines: [], chain: cell.backups }
+  for empty in cell.tables { running.add_controller(empty) }
+  running
+}
+
+fn Running.add_controller(edit self, empty: Table<Int, 3>) {
+  @machines.push(Machine.new(empty))
+  @checker.add_controller()
 }
 
 pub fn Running.live_table(self, controller: Int) -> Table<Int, 3>? { @machines[controller].live }
@@ -97,19 +90,11 @@ pub fn Running.change(edit self, controller: Int, key: Int, value: Value?) {
   if @is_paused or (controller == @machines.size - 1 and @join is :admitting(_)) { return }
   edit machine = @machines[controller]
   edit live = machine.live else return
-  var mirror = copy machine.versions[machine.versions.size - 1]
-  update = if value is some(bytes) {
-    mirror[key] = bytes
-    live.put(key, bytes)
-  } else {
-    mirror.swap_remove(key)
-    live.remove(key) else return
-  }
-
-  machine.versions.push(mirror)
+  update = if value is some(stored) { live.put(key, stored) } else { live.remove(key) else return }
+  @checker.note_change(controller, key, value)
   machine.kept.push(update)
   if machine.saves_each_change { machine.save() }
-  @sent.push(Message { to: first, content: :update(update) })
+  @network.send(update_message(first, update))
 }
 
 // Returns whether a backup took the message.
@@ -123,8 +108,9 @@ fn Running.receive(edit self, message: Message) -> Bool {
       expect if has_grown { refusal is :not_one_cell } else { refusal is :disagreement(_) }
       return false
     }
-    :update(update) => {
+    :update(encoded) => {
       if @is_paused { return false }
+      update = read_update(encoded)
       _ = backup.apply(update) catch refusal {
         expect refusal is :out_of_order(_) | :superseded
         return false
@@ -135,17 +121,17 @@ fn Running.receive(edit self, message: Message) -> Bool {
         machine.kept_by_backup.push_unique(update)
         @save_first_backup()
       } else {
+        @checker.note_acknowledged(update)
         machine.acknowledge(update.number)
       }
     }
   }
 
-  if message.to == first { @sent.push_unique(Message { ..message, to: second }) }
+  if message.to == first { @network.send(Message { ..message, to: second }) }
   true
 }
 
 fn Machine.acknowledge(edit self, number: Int) {
-  @acknowledged = max(@acknowledged, number)
   if @keeps_acknowledged { return }
   @kept.retain(update => update.number > number)
   @kept_by_backup.retain(update => update.number > number)
@@ -170,11 +156,9 @@ pub fn Running.lose(edit self, part: Int) {
 
   _ = @chain.remove(part - controllers)
   if part - controllers == first {
-    // The other backup is now the first, and we wait until no notice or install can still arrive.
     for edit machine in @machines { machine.kept_by_backup.clear() }
     @save_first_backup()
-    for edit message in @sent { message.to = first }
-    @sent.retain(message => message.content is not :notice(_, _) | :install(_))
+    @network.lose_first_backup()
   }
 }
 
@@ -189,7 +173,7 @@ pub fn Running.restart_controller(edit self, controller: Int) {
   if not saves_each_change {
     if @losses() == 2 { return }  // This could be a third loss.
     @abandon_recovery()
-    @close_connections(controller)
+    @network.close_connections(controller)
   }
 
   edit machine = @machines[controller]
@@ -205,15 +189,6 @@ pub fn Running.restart_controller(edit self, controller: Int) {
     expect not saves_each_change
     @machines[controller].drop_table()
   }
-}
-
-// Nothing that the controller has sent so far can still arrive.
-fn Running.close_connections(edit self, controller: Int) {
-  @sent.retain(
-    each => not (each.to == first
-      and each.content is :update(update)
-      and update.controller == controller)
-  )
 }
 
 // A backup is saved before each answer, so only the updates that go with it need a second copy
@@ -233,7 +208,7 @@ pub fn Running.restart_backup(edit self, place: Int) {
 pub fn Running.restart_recovery(edit self) {
   @stage = :idle
   recovery = @saved_recovery else return
-  for controller in @lost_tables() { @close_connections(controller) }
+  for controller in @lost_tables() { @network.close_connections(controller) }
   @stage = :visiting(recovery)
 }
 
@@ -251,7 +226,7 @@ fn Running.is_whole(self) -> Bool { @losses() == 0 and @join == :done }
 pub fn Running.begin_join(edit self, nonce: u64) {
   if not @is_whole() { return }
   size = @machines.size
-  @machines.push(Machine.new(Table.new(size, size + 1, nonce)))
+  @add_controller(Table.new(size, size + 1, nonce))
   @join = :admitting(first)
 }
 
@@ -262,12 +237,13 @@ fn Running.admit(edit self, to: Int, edit rng: random.Rng) -> Join {
   history = @machines[newcomer].live?.history else @chain[first].history(newcomer) else {
     // No survivor knows of the lost newcomer, and we wait until no admission can still arrive.
     @machines.truncate(newcomer)
-    @sent.retain(each => not (each.content is :admission(empty) and empty.controller == newcomer))
+    @checker.drop_last_controller()
+    @network.drop_admissions(newcomer)
     return :done
   }
 
   message = Message { to, content: :admission(Table.new(newcomer, newcomer + 1, history.nonce)) }
-  @sent.push_unique(message)
+  @network.send(message)
   :admitting(if rng.chance(0.5) and @receive(message) { to + 1 } else { to })
 }
 
@@ -310,7 +286,7 @@ fn Running.copy_or_begin(edit self, copies: [Backup<Int, 3>], edit rng: random.R
   if rng.choice(uncopied) is some(backup) { return :copying(copies + [backup]) }
 
   var recovery = Recovery.begin(@machines.size, @lost_tables(), copies)
-  @largest = copies.map(each => each.slot_count()).max() else 0
+  @checker.note_copies(copies)
   for controller in @lost_tables() {
     @catch_up(edit recovery, @machines[controller].kept_by_backup)
   }
@@ -320,11 +296,8 @@ fn Running.copy_or_begin(edit self, copies: [Backup<Int, 3>], edit rng: random.R
 
 fn Running.catch_up(edit self, edit recovery: Recovery<Int, 3>, updates: [Update<Int, 3>]) {
   for update in updates {
-    if recovery.apply(update) == :applied {
-      @largest = max(@largest, @machines[update.controller].versions[update.number].size)
-    }
-
-    expect recovery.slot_count() <= 2 * @largest
+    if recovery.apply(update) == :applied { @checker.note_known(update.controller, update.number) }
+    @checker.expect_small(recovery)
   }
 }
 
@@ -342,8 +315,8 @@ fn Running.visit_or_finish(
   edit machine = @machines[controller]
   live = machine.live else panic("only survivors are awaited")
   recovery.hand_in(live)
-  @largest = max(@largest, live.entries.size)
-  expect recovery.slot_count() <= 2 * @largest
+  @checker.note_known(controller, live.history.count)
+  @checker.expect_small(recovery)
   machine.keeps_acknowledged = false
   :visiting(recovery)
 }
@@ -367,7 +340,7 @@ fn Running.notify(edit self, rebuilt: Rebuilt<Int, 3>, to: Int, edit rng: random
   }
 
   message = Message { to, content: :notice(rebuilt.notice, @machines.size) }
-  @sent.push_unique(message)
+  @network.send(message)
   if rng.chance(0.5) { return :notifying(rebuilt, to) }  // It's still on its way.
   if @receive(message) { return :notifying(rebuilt, to + 1) }
   if to == first { :idle } else { :notifying(rebuilt, to) }
@@ -394,7 +367,7 @@ fn Running.replace_a_backup(
 ) -> Stage {
   newer = backups.first() else return :installing(rebuilt)
   message = Message { to: @chain.size - backups.size, content: :install(newer) }
-  @sent.push_unique(message)
+  @network.send(message)
   if rng.chance(0.5) { return :replacing(backups, rebuilt) }  // It's still on its way.
   if @receive(message) { :replacing(backups[1..], rebuilt) } else { :idle }
 }
@@ -419,9 +392,7 @@ fn Running.use_table(edit self, take offered: Table<Int, 3>) -> Bool {
 
   if @join is not :admitting(_) { offered.grow_cell_to(@machines.size) }
   edit machine = @machines[controller]
-  count = offered.history.count
-  expect count >= machine.acknowledged and offered.entries == machine.versions[count]
-  machine.versions.truncate(count + 1)
+  @checker.expect_current_table(offered)
   machine.live = offered
   machine.save()
   true
@@ -444,8 +415,8 @@ fn Running.use_backup(edit self, take offered: Backup<Int, 3>) -> Bool {
     }
   }
 
-  for controller, edit machine in @machines {
-    expect offered.history(controller) is some(history) and history.count >= machine.acknowledged
+  @checker.expect_current_backup(offered)
+  for edit machine in @machines {
     if is_alone { machine.kept_by_backup = machine.kept }
   }
 
@@ -471,13 +442,13 @@ pub fn Running.deliver_kept(edit self) {
 
 pub fn Running.deliver_kept_to(edit self, to: Int) {
   kept = @machines.flat_map(each => if to == first { each.kept } else { each.kept_by_backup })
-  for update in kept { _ = @receive(Message { to, content: :update(update) }) }
+  for update in kept { _ = @receive(update_message(to, update)) }
 }
 
 // Every message that was ever sent arrives, and so does whatever that makes a backup pass on.
 pub fn Running.deliver_all(edit self) {
   for to in [first, second] {
-    for message in @sent.filter(each => each.to == to) { _ = @receive(message) }
+    for message in @network.messages_to(to) { _ = @receive(message) }
   }
 }
 
@@ -490,14 +461,7 @@ pub fn Running.settle(edit self, edit rng: random.Rng) {
   }
 
   expect @is_whole()
-  tables = @machines.filter_map(machine => machine.live)
-  for at, machine in @machines {
-    // A rebuilt table may have updates whose senders were lost before they were acknowledged.
-    inherited = tables[at].history.rebuilt_at.last() else 0
-    expect max(machine.acknowledged, inherited) == machine.versions.size - 1
-  }
-
-  for backup in @chain { expect backup == Backup.new(backup.parity, tables) }
+  @checker.expect_settled(@machines.filter_map(machine => machine.live), @chain)
 }
 
 pub fn Running.take_random_turn(edit self, edit rng: random.Rng) {
@@ -509,10 +473,7 @@ pub fn Running.take_random_turn(edit self, edit rng: random.Rng) {
     7..=13 => @change(controller, rng.below(4), [u8(rng.below(256)), 0, 1])
     14 => @deliver_kept()
     15..=31 => @take_step(edit rng)
-    else => {
-      recent = @sent.last_items(if rng.chance(0.8) { 4 } else { @sent.size })
-      if rng.choice(recent) is some(message) { _ = @receive(message) }
-    }
+    else => if @network.pick(edit rng) is some(message) { _ = @receive(message) }
   }
 }
 

@@ -1,6 +1,7 @@
 // Machines restart with only what README.md tells them to save, and follow its steps.
 import random
-import ./machines { Running, first, second }
+import ./machines { Running }
+import ./model/network { first, second }
 
 // Controllers 0 and 1 have each had one put acknowledged.
 fn four_controllers() -> Running {
