@@ -1,42 +1,11 @@
 // Helpers for other tests: a cell whose machines follow README.md's steps, on a network that loses,
 // repeats, delays and reorders messages.
-import fusion { Backup, Controller, Rebuilt, Recovery, Table, Update }
+import fusion { Backup, Controller, History, Rebuilt, Recovery, Table, Update }
 import random
 import ./cells { Cell, NumberedCell, Value }
 import ./model/checker { Checker }
+import ./model/machines { ControllerMachine, FirstBackupMachine }
 import ./model/network { Message, Network, first, read_update, second, update_message }
-
-data Machine {
-  live: Table<Int, 3>?,
-  // Its updates that it has kept, and those that the first backup has.
-  kept: List<Update<Int, 3>> = [],
-  kept_by_backup: List<Update<Int, 3>> = [],
-  keeps_acknowledged: Bool = false,
-  saved: Saved?,
-  saved_by_backup: List<Update<Int, 3>> = [],
-  saves_each_change: Bool = false,
-}
-
-// What a controller has after a restart.
-data Saved {
-  live: Table<Int, 3>,
-  kept: List<Update<Int, 3>> = [],
-  keeps_acknowledged: Bool = false,
-}
-
-fn Machine.new(empty: Table<Int, 3>) -> Machine {
-  Machine { live: empty, saved: Saved { live: empty } }
-}
-
-fn Machine.save(edit self) {
-  @saved = @live.map(live => Saved { live, kept: @kept, keeps_acknowledged: @keeps_acknowledged })
-}
-
-fn Machine.drop_table(edit self) {
-  @live = none
-  @kept.clear()
-  @save()
-}
 
 type Stage =
   | idle
@@ -55,7 +24,8 @@ type Join =
   | telling
 
 pub type Running {
-  machines: List<Machine>,
+  controllers: List<ControllerMachine>,
+  first_machine: FirstBackupMachine = FirstBackupMachine {},
   pub readonly chain: List<Backup<Int, 3>>,
   network: Network = Network.new(),
   checker: Checker = Checker.new(),
@@ -66,34 +36,31 @@ pub type Running {
   // The latest recovery as it was just before it finished, unless it was abandoned.
   saved_recovery: Recovery<Int, 3>? = none,
   join: Join = :done,
-  // The size of the largest table that this recovery has known of.
-  largest: Int = 0,
   // How many of the parts that recoveries rebuilt were found to be outdated.
   pub readonly parts_kept_out: Int = 0,
 }
 
 pub fn Running.new(size: Int = 3) -> Running {
   cell = NumberedCell.new(size)
-  var running = Running { machines: [], chain: cell.backups }
+  var running = Running { controllers: [], chain: cell.backups }
   for empty in cell.tables { running.add_controller(empty) }
   running
 }
 
 fn Running.add_controller(edit self, empty: Table<Int, 3>) {
-  @machines.push(Machine.new(empty))
+  @controllers.push(ControllerMachine.new(empty))
   @checker.add_controller()
 }
 
-pub fn Running.live_table(self, controller: Int) -> Table<Int, 3>? { @machines[controller].live }
+pub fn Running.live_table(self, controller: Int) -> Table<Int, 3>? { @controllers[controller].live }
 
 pub fn Running.change(edit self, controller: Int, key: Int, value: Value?) {
-  if @is_paused or (controller == @machines.size - 1 and @join is :admitting(_)) { return }
-  edit machine = @machines[controller]
+  if @is_paused or (controller == @controllers.size - 1 and @join is :admitting(_)) { return }
+  edit machine = @controllers[controller]
   edit live = machine.live else return
   update = if value is some(stored) { live.put(key, stored) } else { live.remove(key) else return }
   @checker.note_change(controller, key, value)
-  machine.kept.push(update)
-  if machine.saves_each_change { machine.save() }
+  machine.keep(update)
   @network.send(update_message(first, update))
 }
 
@@ -116,13 +83,13 @@ fn Running.receive(edit self, message: Message) -> Bool {
         return false
       }
 
-      edit machine = @machines[update.controller]
+      edit machine = @controllers[update.controller]
       if message.to == first {
-        machine.kept_by_backup.push_unique(update)
-        @save_first_backup()
+        @first_machine.keep(update)
       } else {
         @checker.note_acknowledged(update)
-        machine.acknowledge(update.number)
+        machine.hear_acknowledged(update)
+        if not machine.keeps_acknowledged { @first_machine.hear_acknowledged(update) }
       }
     }
   }
@@ -131,33 +98,28 @@ fn Running.receive(edit self, message: Message) -> Bool {
   true
 }
 
-fn Machine.acknowledge(edit self, number: Int) {
-  if @keeps_acknowledged { return }
-  @kept.retain(update => update.number > number)
-  @kept_by_backup.retain(update => update.number > number)
-}
-
 fn Running.lost_tables(self) -> List<Controller> {
-  List.filled_by(@machines.size, at => Controller(at)).filter(at => @machines[at].live is none)
+  List
+    .filled_by(@controllers.size, at => Controller(at))
+    .filter(at => @controllers[at].live is none)
 }
 
 fn Running.losses(self) -> Int { @lost_tables().size + 2 - @chain.size }
 
 // Parts are numbered with the tables first, and then the backups.
 pub fn Running.lose(edit self, part: Int) {
-  controllers = @machines.size
+  controllers = @controllers.size
   if @losses() == 2 or part >= controllers + @chain.size { return }
   @abandon_recovery()
   if @join is :admitting(_) { @join = :admitting(first) }
   if part < controllers {
-    @machines[part].drop_table()
+    @controllers[part].drop_table()
     return
   }
 
   _ = @chain.remove(part - controllers)
   if part - controllers == first {
-    for edit machine in @machines { machine.kept_by_backup.clear() }
-    @save_first_backup()
+    @first_machine = FirstBackupMachine {}
     @network.lose_first_backup()
   }
 }
@@ -168,40 +130,29 @@ fn Running.abandon_recovery(edit self) {
 }
 
 pub fn Running.restart_controller(edit self, controller: Int) {
-  saved = @machines[controller].saved else return
-  saves_each_change = @machines[controller].saves_each_change
+  if @controllers[controller].saved is none { return }
+  saves_each_change = @controllers[controller].saves_each_change
   if not saves_each_change {
     if @losses() == 2 { return }  // This could be a third loss.
     @abandon_recovery()
     @network.close_connections(controller)
   }
 
-  edit machine = @machines[controller]
-  machine.live = none
-  machine.kept = saved.kept
-  machine.keeps_acknowledged = saved.keeps_acknowledged
-  if saved.live == Table<Int, 3>.new(controller, controller + 1, saved.live.history.nonce) {
-    for edit backup in @chain { _ = backup.admit(saved.live) }
+  saved = @controllers[controller].restart()
+  if saved == Table<Int, 3>.new(controller, controller + 1, saved.history.nonce) {
+    for edit backup in @chain { _ = backup.admit(saved) }
   }
 
   @deliver_kept()
-  if not @use_table(saved.live) {
+  if not @use_table(saved) {
     expect not saves_each_change
-    @machines[controller].drop_table()
+    @controllers[controller].drop_table()
   }
-}
-
-// A backup is saved before each answer, so only the updates that go with it need a second copy
-// here.
-fn Running.save_first_backup(edit self) {
-  for edit machine in @machines { machine.saved_by_backup = machine.kept_by_backup }
 }
 
 pub fn Running.restart_backup(edit self, place: Int) {
   @is_paused = false
-  if place == first {
-    for edit machine in @machines { machine.kept_by_backup = machine.saved_by_backup }
-  }
+  if place == first { @first_machine.restart() }
 }
 
 // The recovery's machine doesn't know how far it had got, so it finishes again.
@@ -225,7 +176,7 @@ fn Running.is_whole(self) -> Bool { @losses() == 0 and @join == :done }
 
 pub fn Running.begin_join(edit self, nonce: u64) {
   if not @is_whole() { return }
-  size = @machines.size
+  size = @controllers.size
   @add_controller(Table.new(size, size + 1, nonce))
   @join = :admitting(first)
 }
@@ -233,10 +184,10 @@ pub fn Running.begin_join(edit self, nonce: u64) {
 fn Running.admit(edit self, to: Int, edit rng: random.Rng) -> Join {
   if to == @chain.size { return :telling }
 
-  newcomer = @machines.size - 1
-  history = @machines[newcomer].live?.history else @chain[first].history(newcomer) else {
+  newcomer = @controllers.size - 1
+  history = @controllers[newcomer].live?.history else @chain[first].history(newcomer) else {
     // No survivor knows of the lost newcomer, and we wait until no admission can still arrive.
-    @machines.truncate(newcomer)
+    @controllers.truncate(newcomer)
     @checker.drop_last_controller()
     @network.drop_admissions(newcomer)
     return :done
@@ -248,11 +199,11 @@ fn Running.admit(edit self, to: Int, edit rng: random.Rng) -> Join {
 }
 
 fn Running.tell_a_table(edit self, edit rng: random.Rng) -> Join {
-  size = @machines.size
-  edit told = @machines[rng.below(size)]
+  size = @controllers.size
+  edit told = @controllers[rng.below(size)]
   if edit told.live is some(live) { live.grow_cell_to(size) }
   told.save()
-  tables = @machines.filter_map(machine => machine.live)
+  tables = @controllers.filter_map(machine => machine.live)
   if tables.all(each => each.controller_count == size) { :done } else { :telling }
 }
 
@@ -266,7 +217,7 @@ fn Running.take_recovery_step(edit self, edit rng: random.Rng) {
         return
       }
 
-      for edit machine in @machines {
+      for edit machine in @controllers {
         machine.keeps_acknowledged = true
         machine.save()
       }
@@ -285,10 +236,10 @@ fn Running.copy_or_begin(edit self, copies: [Backup<Int, 3>], edit rng: random.R
   uncopied = @chain.filter(backup => not copies.any(each => each.parity == backup.parity))
   if rng.choice(uncopied) is some(backup) { return :copying(copies + [backup]) }
 
-  var recovery = Recovery.begin(@machines.size, @lost_tables(), copies)
+  var recovery = Recovery.begin(@controllers.size, @lost_tables(), copies)
   @checker.note_copies(copies)
   for controller in @lost_tables() {
-    @catch_up(edit recovery, @machines[controller].kept_by_backup)
+    @catch_up(edit recovery, @first_machine.kept_from(controller))
   }
 
   :visiting(recovery)
@@ -311,8 +262,8 @@ fn Running.visit_or_finish(
     return :notifying(recovery.finish(), first)
   }
 
-  @catch_up(edit recovery, @machines[controller].kept)
-  edit machine = @machines[controller]
+  @catch_up(edit recovery, @controllers[controller].kept)
+  edit machine = @controllers[controller]
   live = machine.live else panic("only survivors are awaited")
   recovery.hand_in(live)
   @checker.note_known(controller, live.history.count)
@@ -335,11 +286,11 @@ fn Running.notify(edit self, rebuilt: Rebuilt<Int, 3>, to: Int, edit rng: random
     return :installing(Cell { tables: rebuilt.tables, backups: rebuilt.backups })
   }
 
-  if rebuilt.backups.any(backup => is_behind(@chain[to], backup, @machines.size)) {
+  if rebuilt.backups.any(backup => is_behind(@chain[to], backup, @controllers.size)) {
     return :notifying(rebuilt, to)
   }
 
-  message = Message { to, content: :notice(rebuilt.notice, @machines.size) }
+  message = Message { to, content: :notice(rebuilt.notice, @controllers.size) }
   @network.send(message)
   if rng.chance(0.5) { return :notifying(rebuilt, to) }  // It's still on its way.
   if @receive(message) { return :notifying(rebuilt, to + 1) }
@@ -351,7 +302,7 @@ fn Running.recover_at_once(edit self) -> Stage {
   @deliver_kept()
   @is_paused = true
 
-  var cell = Cell { tables: @machines.filter_map(machine => machine.live), backups: @chain }
+  var cell = Cell { tables: @controllers.filter_map(machine => machine.live), backups: @chain }
   cell.recover()
   survivors = @chain.map(backup => cell.backups[Int(backup.parity)])
   cell.tables.retain(each => @live_table(each.controller) is none)
@@ -377,7 +328,7 @@ fn Running.install_a_part(edit self, take rebuilt: NumberedCell, edit rng: rando
   if rng.chance(0.5) {
     if rebuilt.backups.pop() is some(backup) and not @use_backup(backup) { @parts_kept_out += 1 }
   } else if rebuilt.tables.pop() is some(each) {
-    @machines[each.controller].keeps_acknowledged = false
+    @controllers[each.controller].keeps_acknowledged = false
     if not @use_table(each) { @parts_kept_out += 1 }
   }
 
@@ -390,8 +341,8 @@ fn Running.use_table(edit self, take offered: Table<Int, 3>) -> Bool {
   if @chain.any(backup => backup.history(controller) != offered.history) { return false }
   if @live_table(controller) is some(live) and live.history != offered.history { return false }
 
-  if @join is not :admitting(_) { offered.grow_cell_to(@machines.size) }
-  edit machine = @machines[controller]
+  if @join is not :admitting(_) { offered.grow_cell_to(@controllers.size) }
+  edit machine = @controllers[controller]
   @checker.expect_current_table(offered)
   machine.live = offered
   machine.save()
@@ -399,35 +350,68 @@ fn Running.use_table(edit self, take offered: Table<Int, 3>) -> Bool {
 }
 
 fn Running.use_backup(edit self, take offered: Backup<Int, 3>) -> Bool {
-  is_alone = @chain.is_empty()
-  replaced = @chain.find_where(backup => backup.parity == offered.parity)
-  for controller, machine in @machines {
-    for update in if is_alone { machine.kept } else { machine.kept_by_backup } {
-      _ = offered.apply(update) catch _ { return false }
-    }
+  // One from before a join has no history for the newcomer.
+  if offered.controller_count() != @controllers.size { return false }
 
-    history = offered.history(controller) else return false
-    if is_alone and machine.live?.history != history { return false }
-    for backup in @chain {
-      var held = backup.history(controller) else return false
-      if replaced is not none { held.rebuilt_at.grow_to(history.rebuilt_at.size, held.count) }
-      if held != history { return false }
-    }
+  if @chain.is_empty() { return @start_chain(offered) }
+  if not catches_up(edit offered, @first_machine.kept) { return false }
+  place =
+    @chain.find_where(each => each.parity == offered.parity) else return @extend_chain(offered)
+  @replace_backup(place, offered)
+}
+
+// With no backup in use, the controllers send their own updates and histories.
+fn Running.start_chain(edit self, take offered: Backup<Int, 3>) -> Bool {
+  kept = @controllers.flat_map(machine => machine.kept)
+  if not catches_up(edit offered, kept) { return false }
+  if histories(offered) != @controllers.filter_map(machine => machine.live?.history) {
+    return false
   }
 
   @checker.expect_current_backup(offered)
-  for edit machine in @machines {
-    if is_alone { machine.kept_by_backup = machine.kept }
+  @chain.push(offered)
+  for update in kept { @first_machine.keep(update) }
+  true
+}
+
+fn Running.extend_chain(edit self, offered: Backup<Int, 3>) -> Bool {
+  if histories(offered) != histories(@chain[first]) { return false }
+
+  @checker.expect_current_backup(offered)
+  @chain.push(offered)
+  true
+}
+
+fn Running.replace_backup(edit self, place: Int, offered: Backup<Int, 3>) -> Bool {
+  if not @chain.all(backup => adds_only_rebuilds(offered, backup)) { return false }
+
+  @checker.expect_current_backup(offered)
+  @chain[place] = offered
+  true
+}
+
+// Their histories are equal, except that `newer` may have more at the end of a `rebuilt_at`.
+fn adds_only_rebuilds(newer: Backup<Int, 3>, older: Backup<Int, 3>) -> Bool {
+  wanted = histories(newer)
+  var held = histories(older)
+  if held.size != wanted.size { return false }
+  for controller, edit history in held {
+    history.rebuilt_at.grow_to(wanted[controller].rebuilt_at.size, history.count)
   }
 
-  if replaced is some(at) {
-    @chain[at] = offered
-  } else {
-    @chain.push(offered)
-    if is_alone { @save_first_backup() }
+  held == wanted
+}
+
+fn catches_up(edit backup: Backup<Int, 3>, updates: [Update<Int, 3>]) -> Bool {
+  for update in updates {
+    _ = backup.apply(update) catch _ { return false }
   }
 
   true
+}
+
+fn histories(backup: Backup<Int, 3>) -> List<History> {
+  List.filled_by(backup.controller_count(), at => backup.history(at) else panic("it's in the cell"))
 }
 
 // Takes the rest of the steps of the recovery that's under way.
@@ -441,7 +425,7 @@ pub fn Running.deliver_kept(edit self) {
 }
 
 pub fn Running.deliver_kept_to(edit self, to: Int) {
-  kept = @machines.flat_map(each => if to == first { each.kept } else { each.kept_by_backup })
+  kept = if to == first { @controllers.flat_map(each => each.kept) } else { @first_machine.kept }
   for update in kept { _ = @receive(update_message(to, update)) }
 }
 
@@ -461,14 +445,14 @@ pub fn Running.settle(edit self, edit rng: random.Rng) {
   }
 
   expect @is_whole()
-  @checker.expect_settled(@machines.filter_map(machine => machine.live), @chain)
+  @checker.expect_settled(@controllers.filter_map(machine => machine.live), @chain)
 }
 
 pub fn Running.take_random_turn(edit self, edit rng: random.Rng) {
-  controller = rng.below(@machines.size)
+  controller = rng.below(@controllers.size)
   match rng.below(50) {
     0 => @abandon_recovery()
-    1..=3 => @lose(rng.below(@machines.size + 2))
+    1..=3 => @lose(rng.below(@controllers.size + 2))
     4..=6 => @change(controller, rng.below(4), none)
     7..=13 => @change(controller, rng.below(4), [u8(rng.below(256)), 0, 1])
     14 => @deliver_kept()
@@ -478,11 +462,11 @@ pub fn Running.take_random_turn(edit self, edit rng: random.Rng) {
 }
 
 pub fn Running.restart_at_random(edit self, edit rng: random.Rng) {
-  controller = rng.below(@machines.size)
+  controller = rng.below(@controllers.size)
   match rng.below(6) {
     0 => {
-      @machines[controller].saves_each_change = rng.chance(0.5)
-      @machines[controller].save()
+      @controllers[controller].saves_each_change = rng.chance(0.5)
+      @controllers[controller].save()
     }
     1 => @restart_recovery()
     2 => @restart_backup(first)
