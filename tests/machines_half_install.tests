@@ -53,6 +53,7 @@ test "no acknowledged update is lost, whatever the network does" (seed: u32) {
 
   // Each recovery then has even the oldest updates delivered again.
   for edit machine in cell.controllers { machine.keeps_acknowledged = true }
+  cell.first_machine.keeps_acknowledged_from = cell.live_tables().map(each => each.controller)
 
   for _ in 0..120 {
     controller = rng.below(controllers)

@@ -1,6 +1,6 @@
 // What each machine holds and saves, as README.md's "Saving and restarting" says. Both backups are
 // saved before each answer, so they need no second copy, and the second's machine needs no type.
-import fusion { Table, Update }
+import fusion { Controller, Table, Update }
 
 pub data ControllerMachine {
   live: Table<Int, 3>?,
@@ -49,7 +49,13 @@ pub fn ControllerMachine.drop_table(edit self) {
   @save()
 }
 
-pub data FirstBackupMachine { kept: List<Update<Int, 3>> = [], saved: List<Update<Int, 3>> = [] }
+pub data FirstBackupMachine {
+  kept: List<Update<Int, 3>> = [],
+  saved: List<Update<Int, 3>> = [],
+  // The lost tables whose acknowledged updates a recovery has asked it to keep. Like its backup,
+  // this is always saved.
+  keeps_acknowledged_from: List<Controller> = [],
+}
 
 pub fn FirstBackupMachine.keep(edit self, update: Update<Int, 3>) {
   @kept.push_unique(update)
@@ -61,6 +67,7 @@ pub fn FirstBackupMachine.kept_from(self, controller: Int) -> List<Update<Int, 3
 }
 
 pub fn FirstBackupMachine.hear_acknowledged(edit self, update: Update<Int, 3>) {
+  if @keeps_acknowledged_from.has(update.controller) { return }
   @kept.retain(each => each.controller != update.controller or each.number > update.number)
 }
 

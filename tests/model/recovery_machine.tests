@@ -63,6 +63,7 @@ fn RecoveryMachine.install_a_part(
     }
   } else if rebuilt.tables.pop() is some(each) {
     cell.controllers[each.controller].keeps_acknowledged = false
+    cell.first_machine.keeps_acknowledged_from.retain(lost => lost != each.controller)
     if not rule.use_table(edit cell, each) { @parts_kept_out += 1 }
   }
 

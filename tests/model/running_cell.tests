@@ -83,9 +83,8 @@ fn RunningCell.receive_update(edit self, place: Int, update: Update<Int, 3>) -> 
 
 fn RunningCell.acknowledge(edit self, update: Update<Int, 3>) {
   @checker.note_acknowledged(update)
-  edit machine = @controllers[update.controller]
-  machine.hear_acknowledged(update)
-  if not machine.keeps_acknowledged { @first_machine.hear_acknowledged(update) }
+  @controllers[update.controller].hear_acknowledged(update)
+  @first_machine.hear_acknowledged(update)
 }
 
 pub fn RunningCell.deliver_one(edit self, edit rng: random.Rng) {

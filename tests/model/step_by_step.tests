@@ -15,6 +15,7 @@ pub fn start_keeping(edit cell: RunningCell) -> Stage {
     machine.save()
   }
 
+  cell.first_machine.keeps_acknowledged_from = cell.lost_tables()
   :copying([])
 }
 
